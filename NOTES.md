@@ -1,0 +1,22 @@
+# Notes
+
+## Open questions about the spec
+- **Which funnel?** SPEC.md speaks only of small buckets in shrinking levels. This is the whole
+  construction of Farach-Colton, Krapivin and Kuszmaul ("Optimal Bounds for Open Addressing Without
+  Reordering", 2025), with its constants, so a small overflow area lies below the last level.
+- **Where do the keys come from?** They're the numbers 1, 2, 3 and so on, inserted in that order and
+  scattered by a seeded hash. Students can't supply keys of their own.
+- **May the fraction left empty be 0?** Yes. The funnel then usually fails a few keys, which is worth
+  seeing.
+
+## Rules that must always hold
+1. The comparison is fair: every method gets the same keys, in the same order, and exactly the number
+   of slots that I asked for.
+2. A funnel key goes down a level only when its bucket at the current level is full.
+3. Once a key is in a slot, it's never moved or overwritten.
+4. Every key is counted once, as placed or as failed. A failure is shown by itself, and is never
+   mixed into a histogram or a mean.
+5. A probe count is the number of slots that the textbook method would look at, whatever shortcuts
+   the program takes.
+6. The route that I'm shown is the one that the key really took.
+7. The same options always print the same report.
