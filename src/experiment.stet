@@ -1,0 +1,16 @@
+// What a student chooses, which is the same for every method.
+import ./fraction { Fraction }
+
+// A slot holds a 32-bit key, so there aren't enough different keys to fill a larger table.
+pub const max_slots = 4_294_967_295
+
+pub type SlotCount = Int where 1 <= it <= max_slots
+
+pub data Experiment { slots: SlotCount, empty: Fraction, seed: u64 }
+
+// The keys are the numbers from 1 to this one.
+pub fn Experiment.key_count(self) -> Int {
+  claim 1 <= result <= @slots
+
+  @slots - @empty.share_of(@slots)
+}

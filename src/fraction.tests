@@ -1,0 +1,33 @@
+fn share(text: Str, whole: Size) -> Size? { Fraction.read(text).map(part => part.share_of(whole)) }
+
+test share {
+  "1/8", 1000   => 125
+  "0.125", 1000 => 125
+  ".125", 1000  => 125
+  "12.5%", 1000 => 125
+  "1%", 1000    => 10
+  "0", 1000     => 0
+  "0.29", 100   => 29
+  "1/3", 100    => 33
+  "0.9999", 10  => 9
+}
+
+test "a share is exact, even if the product doesn't fit in 64 bits" {
+  expect share("9223372036854775806/9223372036854775807", 4_000_000_000) == 3_999_999_999
+}
+
+test "what isn't from 0 up to 1 is refused" {
+  expect Fraction.read(each("1", "100%", "8/8", "3/2", "1/0", "0/0", "-0.1", "-1/8")) is none
+}
+
+test "what isn't a number is refused" {
+  expect Fraction.read(each("", ".", "%", "/", "1/", "0.1.2", "1/2/3", "1/8%", "nan", "é")) is none
+}
+
+test "more digits than an integer holds are refused" {
+  expect Fraction.read(each("0.0000000000000000001", "0.00000000000000001%")) is none
+}
+
+test "a fraction reads back as it's printed" (fraction: Fraction) {
+  expect Fraction.read("{fraction}") == fraction
+}
