@@ -9,6 +9,10 @@ pub type Key = u32 where it != vacant
 
 const vacant: u32 = 0
 
+// How an insertion ended. A probe is a look at one slot, and `slot` is none if the key found no
+// room.
+pub data Insertion { probes: Size, slot: Size? }
+
 pub type Slots { keys: List<u32>, taken: Bits, full_words: Bits }
 
 pub fn Slots.new(size: Size) -> Slots {

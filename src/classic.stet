@@ -1,0 +1,78 @@
+// Linear probing and double hashing. Each starts at the key's home slot, and steps around the table
+// until it finds an empty one. They differ only in the length of a step.
+import ./experiment { SlotCount }
+import ./hashing { Hasher }
+import ./slots { Insertion, Key, Slots }
+
+pub type Probing = linear | double
+
+pub type Classic {
+  probing: Probing,
+  hasher: Hasher,
+  size_factors: List<u32>,  // the primes that divide the number of slots
+  pub readonly slots: Slots,
+}
+
+pub fn Classic.new(probing: Probing, size: SlotCount, hasher: Hasher) -> Classic {
+  Classic { probing, hasher, size_factors: prime_factors(size), slots: Slots.new(size) }
+}
+
+pub inline fn Classic.home(self, key: Key) -> Size { @hasher.choose(key, 0, @slots.size()) }
+
+// A step that shared a factor with the table's size would miss some slots, so it's drawn again.
+pub fn Classic.step(self, key: Key) -> Size {
+  if @probing is :linear { return 1 }
+
+  var draw = 1
+  loop {
+    step = 1 + @hasher.choose(key, draw, @slots.size())
+    if @size_factors.all(factor => u32(step) % factor != 0) { return step }
+    draw += 1
+  }
+}
+
+// This fails only if the table is completely full.
+pub inline fn Classic.insert(edit self, key: Key) -> Insertion {
+  insertion = match @probing {
+    :linear => @probe_linearly(key)
+    :double => @probe_by_steps(key)
+  }
+
+  if insertion.slot is some(slot) { @slots.put(slot, key) }
+  insertion
+}
+
+inline fn Classic.probe_linearly(self, key: Key) -> Insertion {
+  (home, size) = (@home(key), @slots.size())
+  if @slots.first_empty(home, size) is some(slot) {
+    return Insertion { probes: slot - home + 1, slot }
+  }
+
+  slot = @slots.first_empty(0, home) else return Insertion { probes: size, slot: none }
+  Insertion { probes: size - home + slot + 1, slot }
+}
+
+inline fn Classic.probe_by_steps(self, key: Key) -> Insertion {
+  var slot = @home(key)
+  if @slots.is_empty(slot) { return Insertion { probes: 1, slot } }
+
+  (step, size) = (@step(key), @slots.size())
+  for probes in 2..=size {
+    slot = if slot + step < size { slot + step } else { slot + step - size }
+    if @slots.is_empty(slot) { return Insertion { probes, slot } }
+  }
+
+  Insertion { probes: size, slot: none }
+}
+
+fn prime_factors(number: SlotCount) -> List<u32> {
+  var factors = List<u32>(), rest: Int = number, candidate = 2
+  while candidate * candidate <= rest {
+    if rest % candidate == 0 { factors.push(u32(candidate)) }
+    while rest % candidate == 0 { rest /= candidate }
+    candidate += 1
+  }
+
+  if rest > 1 { factors.push(u32(rest)) }
+  factors
+}
