@@ -20,3 +20,11 @@
    the program takes.
 6. The route that I'm shown is the one that the key really took.
 7. The same options always print the same report.
+
+## Other rules
+- The number of slots left empty is rounded down, so there's always at least one key.
+- The funnel is laid out for a fraction of at most 1/8, as the paper assumes, and of at least one
+  slot. The number of keys still follows the fraction that was asked for.
+- A small table has fewer levels than the paper's formula gives, since its buckets run out. A tiny
+  one has only the overflow, and one with a tiny overflow has no two-choice area.
+- Double hashing only uses steps that share no factor with the table's size, so any size works.

@@ -1,0 +1,67 @@
+// Divides a table's slots into the funnel's levels and the two overflow areas below them. The
+// formulas are from section 3 of Farach-Colton, Krapivin and Kuszmaul's "Optimal Bounds for Open
+// Addressing Without Reordering", in which n is the number of slots and δ is the fraction left
+// empty.
+import ./experiment { SlotCount }
+import ./fraction { Fraction }
+
+// A run of slots that's divided into equal buckets.
+pub data Area { start: Size, buckets: Size, bucket_size: Size }
+
+pub fn Area.size(self) -> Size { @buckets * @bucket_size }
+
+pub fn Area.end(self) -> Size { @start + @size() }
+
+pub data Layout {
+  levels: List<Area>,
+  random_area: Area,      // the first overflow area, whose buckets are single slots
+  random_tries: Size,     // how many of those a key tries
+  two_choice_area: Area,  // the second, in which a key tries two buckets. It may have none.
+}
+
+pub fn Layout.new(slots: SlotCount, empty: Fraction) -> Layout {
+  // The paper assumes that δ is at most 1/8, and its formulas have no answer for 0.
+  one_in = (F64(empty.denominator) / F64(empty.numerator)).clamp(8.0, F64(max(slots, 8)))
+  bucket_size = round_up(2.0 * one_in.log2())
+  max_levels = round_up(4.0 * one_in.log2() + 10.0)
+  min_overflow = round_up(F64(slots) / one_in / 2.0)
+  random_tries = round_up(F64(max(slots, 4)).log2().log2())
+
+  levels = shrinking_levels((slots - min_overflow) / bucket_size, bucket_size, max_levels)
+  overflow_start = levels.last()?.end() else 0
+  (random_area, two_choice_area) = overflow_areas(overflow_start, slots, random_tries)
+  Layout { levels, random_area, random_tries, two_choice_area }
+}
+
+// Returns every area, in the order that a key tries them.
+pub fn Layout.areas(self) -> List<Area> { @levels + [@random_area, @two_choice_area] }
+
+// Each level takes a quarter of the buckets that are left, which makes it three quarters of the one
+// above. Any that are left after `max_levels` go to the overflow.
+fn shrinking_levels(total_buckets: Size, bucket_size: Size, max_levels: Size) -> List<Area> {
+  var levels = List<Area>(), buckets_left = total_buckets, start = 0
+  while buckets_left > 0 and levels.size < max_levels {
+    level = Area { start, buckets: buckets_left.ceil_div(4), bucket_size }
+    levels.push(level)
+    buckets_left -= level.buckets
+    start = level.end()
+  }
+
+  levels
+}
+
+// The two-choice area takes as many whole buckets as fit in half of the overflow.
+fn overflow_areas(start: Size, end: Size, random_tries: Size) -> (Area, Area) {
+  bucket_size = 2 * random_tries
+  buckets = (end - start) / 2 / bucket_size
+  boundary = end - buckets * bucket_size
+  (
+    Area { start, buckets: boundary - start, bucket_size: 1 },
+    Area { start: boundary, buckets, bucket_size },
+  )
+}
+
+fn round_up(number: F64) -> SlotCount {
+  number.ceil().to_int(1, experiment.max_slots)
+    else panic("the formulas give small, positive numbers")
+}
