@@ -1,0 +1,69 @@
+// Funnel hashing. A key tries one bucket in each level, from the largest level to the smallest, and
+// takes the first empty slot that it sees. If they're all full it tries the overflow areas, and if
+// it finds no room there either, the insertion fails.
+import ./hashing { Hasher }
+import ./layout { Area, Layout }
+import ./slots { Insertion, Key, Slots }
+
+pub type Funnel { pub readonly layout: Layout, hasher: Hasher, pub readonly slots: Slots }
+
+// The slots in `start..end`, and their bucket's position in its area.
+pub data Bucket { index: Size, start: Size, end: Size }
+
+pub fn Funnel.new(take layout: Layout, hasher: Hasher) -> Funnel {
+  slots = Slots.new(layout.two_choice_area.end())
+  Funnel { layout, hasher, slots }
+}
+
+pub inline fn Funnel.insert(edit self, key: Key) -> Insertion {
+  insertion = @probe_levels(key)
+  if insertion.slot is some(slot) { @slots.put(slot, key) }
+  insertion
+}
+
+inline fn Funnel.probe_levels(self, key: Key) -> Insertion {
+  var probes = 0
+  for level in 0..@layout.levels.size {
+    bucket = @level_bucket(key, level)
+    if @slots.first_empty(bucket.start, bucket.end) is some(slot) {
+      return Insertion { probes: probes + slot - bucket.start + 1, slot }
+    }
+
+    probes += bucket.end - bucket.start
+  }
+
+  for slot in @random_slots(key) + @two_choice_slots(key) {
+    probes += 1
+    if @slots.is_empty(slot) { return Insertion { probes, slot } }
+  }
+
+  Insertion { probes, slot: none }
+}
+
+pub inline fn Funnel.level_bucket(self, key: Key, level: Size) -> Bucket {
+  @choose_bucket(@layout.levels[level], key, draw: level)
+}
+
+// Returns the slots that a key tries in the first overflow area, in order.
+pub fn Funnel.random_slots(self, key: Key) -> List<Size> {
+  List.filled_by(@layout.random_tries, attempt => {
+    @choose_bucket(@layout.random_area, key, draw: @layout.levels.size + attempt).start
+  })
+}
+
+// Returns the slots that a key tries in the second. Buckets fill from the front, so by alternating
+// between two of them, the key ends up in the emptier one.
+pub fn Funnel.two_choice_slots(self, key: Key) -> List<Size> {
+  area = @layout.two_choice_area
+  if area.buckets == 0 { return [] }
+
+  draw = @layout.levels.size + @layout.random_tries
+  starts = [@choose_bucket(area, key, draw).start, @choose_bucket(area, key, draw + 1).start]
+  List.filled_by(2 * area.bucket_size, probe => starts[probe % 2] + probe / 2)
+}
+
+inline fn Funnel.choose_bucket(self, area: Area, key: Key, draw: Size) -> Bucket {
+  index = @hasher.choose(key, draw, area.buckets)
+  start = area.start + index * area.bucket_size
+  Bucket { index, start, end: start + area.bucket_size }
+}
