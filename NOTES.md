@@ -6,8 +6,8 @@
   Reordering", 2025), with its constants, so a small overflow area lies below the last level.
 - **Where do the keys come from?** They're the numbers 1, 2, 3 and so on, inserted in that order and
   scattered by a seeded hash. Students can't supply keys of their own.
-- **May the fraction left empty be 0?** Yes. The funnel then usually fails a few keys, which is worth
-  seeing.
+- **May the fraction left empty be 0?** Yes. The funnel then sometimes fails a key or two, which is
+  worth seeing. A failed key isn't tried again, and the exit code is still 0.
 
 ## Rules that must always hold
 1. The comparison is fair: every method gets the same keys, in the same order, and exactly the number

@@ -3,6 +3,7 @@ import cli
 import io
 import ./experiment { Experiment, SlotCount }
 import ./fraction { Fraction }
+import ./lab
 import ./report
 
 // Fills hash tables almost completely, and compares what linear probing, double hashing and funnel
@@ -20,7 +21,8 @@ Options is cli.Cli {
 fn main() -> u8 {
   options = cli.read<Options>("tablelab") catch e { return cli.report(e) }
   experiment = Experiment { slots: options.slots, empty: options.empty, seed: options.seed }
-  io.write_stdout(report.heading(experiment)) catch e {
+  trials = lab.run(experiment)
+  io.write_stdout(report.render(experiment, trials)) catch e {
     return io.report(1, "tablelab: the report is incomplete: {e}")
   }
 

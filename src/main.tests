@@ -22,3 +22,14 @@ test "a bad option is refused, with the reason" with scenarios {
     expect run_command("--slots 4294967296") == run_command("--slots 0")
   })
 }
+
+test "failed insertions have a section of their own" with scenarios {
+  with_tool(() => {
+    expect run_command("--slots 200 --empty 1/8").stdout.contains("FAILED INSERTIONS\nNone.\n")
+
+    // A key that fails has seen 7 buckets of 16 slots, and 3 slots of the overflow.
+    expect run_command("--slots 200 --empty 0").stdout.contains(
+      "FAILED INSERTIONS\nfunnel hashing: 2 keys found no room, after 230 probes in all: key 198, key 200.\n"
+    )
+  })
+}

@@ -1,0 +1,6 @@
+test mean {
+  Total { keys: 0, probes: 0 }        => "-"
+  Total { keys: 3, probes: 4 }        => "1.3"
+  Total { keys: 4, probes: 5 }        => "1.3"
+  Total { keys: 100, probes: 99_999 } => "1,000.0"
+}

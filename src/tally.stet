@@ -1,0 +1,35 @@
+// Adds up what one method's insertions cost. Failures are kept apart from the keys that were
+// placed.
+import ./slots { Insertion, Key }
+
+const failures_to_name = 3
+
+pub data Total { keys: Size = 0, probes: Size = 0 }
+
+pub data Worst { key: Key, probes: Size }
+
+pub type Tally {
+  pub readonly placed: Total = Total {},
+  pub readonly worst: Worst? = none,  // the first of the placed keys that cost the most
+  pub readonly failed: Total = Total {},
+  pub readonly first_failed: List<Key> = [],
+}
+
+pub fn Tally.new() -> Tally { Tally {} }
+
+pub inline fn Tally.add(edit self, key: Key, insertion: Insertion) {
+  probes = insertion.probes
+  if insertion.slot is none {
+    @failed.add(probes)
+    if @first_failed.size < failures_to_name { @first_failed.push(key) }
+    return
+  }
+
+  @placed.add(probes)
+  if probes > (@worst?.probes else 0) { @worst = Worst { key, probes } }
+}
+
+inline fn Total.add(edit self, probes: Size) {
+  @keys += 1
+  @probes += probes
+}
