@@ -6,7 +6,7 @@ import ./lab { Trial }
 import ./tally { Total }
 
 pub fn render(experiment: Experiment, trials: [Trial]) -> Text {
-  [heading(experiment), summary(trials), failures(trials)].join("\n")
+  [heading(experiment), summary(trials), failures(trials), histograms(trials)].join("\n")
 }
 
 fn heading(experiment: Experiment) -> Text {
@@ -19,14 +19,14 @@ fn heading(experiment: Experiment) -> Text {
 fn summary(trials: [Trial]) -> Text {
   var rows: List<List<Text>> = [["", "placed", "failed", "mean probes", "most probes", "for key"]]
   for trial in trials {
-    tally = trial.tally
+    (placed, worst) = (trial.tally.placed, trial.tally.worst)
     rows.push([
       trial.method.title,
-      tally.placed.keys.with_commas(),
-      tally.failed.keys.with_commas(),
-      mean(tally.placed),
-      tally.worst.map(worst => worst.probes.with_commas()) else "-",
-      tally.worst.map(worst => "{worst.key}") else "-",
+      placed.keys.with_commas(),
+      trial.tally.failed.keys.with_commas(),
+      mean(placed),
+      worst.map(found => found.probes.with_commas()) else "-",
+      worst.map(found => "{found.key}") else "-",
     ])
   }
 
@@ -50,6 +50,33 @@ fn failures(trials: [Trial]) -> Text {
 
   if trials.all(trial => trial.tally.failed.keys == 0) { text.add("None.\n") }
   text
+}
+
+fn histograms(trials: [Trial]) -> Text {
+  count_width = trials.map(trial => trial.tally.placed.keys.with_commas().size).max() else 0
+  var rows: List<List<Text>> = [titles("probes", trials)]
+  for bin in 0..tally.bin_count {
+    (low, high) = tally.bin_range(bin)
+    if trials.all(trial => low > (trial.tally.worst?.probes else 0)) { break }
+    label = if low == high { "{low}" } else { "{low.with_commas()}-{high.with_commas()}" }
+    rows.push(
+      [label] + trials.map(trial => histogram_cell(trial.tally.histogram[bin], count_width))
+    )
+  }
+
+  "PROBE HISTOGRAMS\nHow many keys took that many probes. Each further # is four times as many.\n"
+    + unicode.format_table(rows, [:right])
+}
+
+// The bar's scale is logarithmic, because the few expensive keys are the interesting ones.
+fn histogram_cell(keys: Size, count_width: Size) -> Text {
+  if keys == 0 { return ".".pad_start(count_width) }
+  "{keys.with_commas().pad_start(count_width)} {"#".repeat(keys.bit_width().ceil_div(2))}"
+}
+
+// The top row of a table that has a column for each method.
+fn titles(corner: Str, trials: [Trial]) -> List<Text> {
+  ["{corner}"] + trials.map(trial => "{trial.method.title}")
 }
 
 // The mean number of probes, to one decimal place.

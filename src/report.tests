@@ -4,3 +4,10 @@ test mean {
   Total { keys: 4, probes: 5 }        => "1.3"
   Total { keys: 100, probes: 99_999 } => "1,000.0"
 }
+
+test histogram_cell {
+  0, 3    => "  ."
+  3, 3    => "  3 #"
+  4, 3    => "  4 ##"
+  1024, 5 => "1,024 ######"
+}

@@ -4,12 +4,20 @@ import ./slots { Insertion, Key }
 
 const failures_to_name = 3
 
+// The histogram's bins are 1, 2, 3 to 4, 5 to 8 and so on. The last has the costs up to 2^32.
+pub const bin_count = 33
+
+pub fn bin_range(bin: Size) -> (Int, Int) { ((1 << bin) / 2 + 1, 1 << bin) }
+
+inline fn bin_of(probes: Size) -> Size { u32(probes - 1).bit_width() }
+
 pub data Total { keys: Size = 0, probes: Size = 0 }
 
 pub data Worst { key: Key, probes: Size }
 
 pub type Tally {
   pub readonly placed: Total = Total {},
+  pub readonly histogram: [Size; bin_count] = [0; bin_count],
   pub readonly worst: Worst? = none,  // the first of the placed keys that cost the most
   pub readonly failed: Total = Total {},
   pub readonly first_failed: List<Key> = [],
@@ -26,6 +34,7 @@ pub inline fn Tally.add(edit self, key: Key, insertion: Insertion) {
   }
 
   @placed.add(probes)
+  @histogram[bin_of(probes)] += 1
   if probes > (@worst?.probes else 0) { @worst = Worst { key, probes } }
 }
 
