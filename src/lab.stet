@@ -2,6 +2,7 @@
 // get different keys or more room.
 import parallel
 import ./classic { Classic }
+import ./ending { Ending }
 import ./experiment { Experiment }
 import ./funnel { Funnel }
 import ./hashing { Hasher }
@@ -18,20 +19,22 @@ pub table Method | title: Str {
 pub type Table = classic(Classic) | funnel(Funnel)
 
 // A table that has been filled, and what that cost.
-pub data Trial { method: Method, table: Table, tally: Tally }
+pub data Trial { method: Method, table: Table, tally: Tally, ending: Ending }
 
 pub fn run(experiment: Experiment) -> List<Trial> {
   parallel.map(Method.all, method => run_trial(method, experiment))
 }
 
 fn run_trial(method: Method, experiment: Experiment) -> Trial {
-  var table = Table(method, experiment), tally = Tally()
+  var table = Table(method, experiment), tally = Tally(), ending = Ending(experiment.key_count())
   for number in 1..=experiment.key_count() {
     key = Key(number)
-    tally.add(key, table.insert(key))
+    insertion = table.insert(key)
+    tally.add(key, insertion)
+    ending.add(key, insertion)
   }
 
-  Trial { method, table, tally }
+  Trial { method, table, tally, ending }
 }
 
 fn Table.new(method: Method, experiment: Experiment) -> Table {

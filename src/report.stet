@@ -3,10 +3,17 @@
 import unicode
 import ./experiment { Experiment }
 import ./lab { Trial }
+import ./slots { Insertion }
 import ./tally { Total }
 
 pub fn render(experiment: Experiment, trials: [Trial]) -> Text {
-  [heading(experiment), summary(trials), failures(trials), histograms(trials)].join("\n")
+  [
+    heading(experiment),
+    summary(trials),
+    failures(trials),
+    histograms(trials),
+    last_insertions(trials),
+  ].join("\n")
 }
 
 fn heading(experiment: Experiment) -> Text {
@@ -72,6 +79,26 @@ fn histograms(trials: [Trial]) -> Text {
 fn histogram_cell(keys: Size, count_width: Size) -> Text {
   if keys == 0 { return ".".pad_start(count_width) }
   "{keys.with_commas().pad_start(count_width)} {"#".repeat(keys.bit_width().ceil_div(2))}"
+}
+
+// The trials had the same keys, so their stretches and last keys line up.
+fn last_insertions(trials: [Trial]) -> Text {
+  var rows: List<List<Text>> = [titles("probes for", trials)]
+  for index, stretch in trials[0].ending.stretches {
+    means = trials.map(trial => mean(trial.ending.stretches[index].placed))
+    rows.push(["the last {stretch.length.with_commas()}, on average"] + means)
+  }
+
+  for index, (key, _) in trials[0].ending.insertions {
+    rows.push(["key {key}"] + trials.map(trial => cost(trial.ending.insertions[index].1)))
+  }
+
+  "THE LAST INSERTIONS\n" + unicode.format_table(rows, [:left, :right, :right, :right])
+}
+
+fn cost(insertion: Insertion) -> Text {
+  probes = insertion.probes.with_commas()
+  if insertion.slot is none { "failed ({probes})" } else { probes }
 }
 
 // The top row of a table that has a column for each method.

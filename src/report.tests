@@ -11,3 +11,8 @@ test histogram_cell {
   4, 3    => "  4 ##"
   1024, 5 => "1,024 ######"
 }
+
+test cost {
+  Insertion { probes: 1200, slot: 7 }   => "1,200"
+  Insertion { probes: 115, slot: none } => "failed (115)"
+}

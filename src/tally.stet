@@ -38,7 +38,7 @@ pub inline fn Tally.add(edit self, key: Key, insertion: Insertion) {
   if probes > (@worst?.probes else 0) { @worst = Worst { key, probes } }
 }
 
-inline fn Total.add(edit self, probes: Size) {
+pub inline fn Total.add(edit self, probes: Size) {
   @keys += 1
   @probes += probes
 }

@@ -1,0 +1,29 @@
+// Each key costs as many probes as its number.
+fn ending_of(last_key: Size, failing: [Int]) -> Ending {
+  var ending = Ending(last_key)
+  for number in 1..=last_key {
+    slot = if failing.has(number) { none } else { some(number) }
+    ending.add(Key(number), Insertion { probes: number, slot })
+  }
+
+  ending
+}
+
+test "the stretches are the last 100 and the last 10 keys, without their failures" {
+  expect ending_of(150, failing: [50, 149]).stretches == [
+    Stretch { length: 100, placed: Total { keys: 99, probes: (51 + 150) * 50 - 149 } },
+    Stretch { length: 10, placed: Total { keys: 9, probes: (141 + 150) * 5 - 149 } },
+  ]
+}
+
+test "the last ten keys are listed, even if they fail" {
+  listed = ending_of(150, failing: [149]).insertions
+  expect listed.map(((key, _)) => key) == [141, 142, 143, 144, 145, 146, 147, 148, 149, 150]
+  expect listed[8].1 == Insertion { probes: 149, slot: none }
+}
+
+test "a short run is listed whole, and has no stretches" {
+  last_key = each(1, 10)
+  ending = ending_of(last_key, failing: [])
+  expect ending.insertions.size == last_key and ending.stretches.is_empty()
+}
