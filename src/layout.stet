@@ -36,6 +36,12 @@ pub fn Layout.new(slots: SlotCount, empty: Fraction) -> Layout {
 // Returns every area, in the order that a key tries them.
 pub fn Layout.areas(self) -> List<Area> { @levels + [@random_area, @two_choice_area] }
 
+// Takes a position in `areas`.
+pub fn Layout.area_name(self, index: Size) -> Text {
+  if index < @levels.size { return "level {index + 1}" }
+  if index == @levels.size { "random overflow" } else { "two-choice overflow" }
+}
+
 // Each level takes a quarter of the buckets that are left, which makes it three quarters of the one
 // above. Any that are left after `max_levels` go to the overflow.
 fn shrinking_levels(total_buckets: Size, bucket_size: Size, max_levels: Size) -> List<Area> {

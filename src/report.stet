@@ -2,18 +2,26 @@
 // that they can be copied to the command line.
 import unicode
 import ./experiment { Experiment }
+import ./funnel { Funnel }
 import ./lab { Trial }
 import ./slots { Insertion }
 import ./tally { Total }
 
+const bar_width = 20
+
 pub fn render(experiment: Experiment, trials: [Trial]) -> Text {
-  [
+  var sections: List<Text> = [
     heading(experiment),
     summary(trials),
     failures(trials),
     histograms(trials),
     last_insertions(trials),
-  ].join("\n")
+  ]
+  for trial in trials {
+    if trial.table is :funnel(funnel) { sections.push(occupancy(funnel)) }
+  }
+
+  sections.join("\n")
 }
 
 fn heading(experiment: Experiment) -> Text {
@@ -99,6 +107,36 @@ fn last_insertions(trials: [Trial]) -> Text {
 fn cost(insertion: Insertion) -> Text {
   probes = insertion.probes.with_commas()
   if insertion.slot is none { "failed ({probes})" } else { probes }
+}
+
+fn occupancy(funnel: Funnel) -> Text {
+  var rows: List<List<Text>> = [["", "buckets", "slots", "keys", "full"]]
+  for index, area in funnel.layout.areas() {
+    if area.size() == 0 { continue }
+    keys = funnel.slots.count_keys(area.start, area.end())
+    rows.push([
+      funnel.layout.area_name(index),
+      "{area.buckets.with_commas()} x {area.bucket_size}",
+      area.size().with_commas(),
+      keys.with_commas(),
+      percent(keys, area.size()),
+      gauge(keys, area.size()),
+    ])
+  }
+
+  "FUNNEL OCCUPANCY\n" + unicode.format_table(rows, [:left, :right, :right, :right, :right])
+}
+
+// This rounds down, so that only an area with no room left is 100%.
+fn percent(keys: Size, slots: Size) -> Text {
+  tenths = 1000 * keys / slots
+  "{tenths / 10}.{tenths % 10}%"
+}
+
+// Only a full area has a solid bar, and only an empty one has no #.
+fn gauge(keys: Size, slots: Size) -> Text {
+  filled = if keys == 0 { 0 } else { max(1, bar_width * keys / slots) }
+  "#".repeat(filled) + ".".repeat(bar_width - filled)
 }
 
 // The top row of a table that has a column for each method.

@@ -16,3 +16,11 @@ test cost {
   Insertion { probes: 1200, slot: 7 }   => "1,200"
   Insertion { probes: 115, slot: none } => "failed (115)"
 }
+
+test "an area that's nearly full or nearly empty doesn't look completely so" {
+  expect percent(99_999, 100_000) == "99.9%" and percent(5, 5) == "100.0%"
+  expect gauge(0, 1000) == "...................."
+  expect gauge(1, 1000) == "#..................."
+  expect gauge(999, 1000) == "###################."
+  expect gauge(1000, 1000) == "####################"
+}

@@ -27,6 +27,10 @@ pub fn Slots.size(self) -> Size { @keys.size }
 
 pub fn Slots.key_at(self, slot: Size) -> Key? { Key.of(@keys[slot]) }
 
+pub fn Slots.count_keys(self, from: Size, to: Size) -> Size {
+  @keys[from..to].count(key => key != vacant)
+}
+
 pub inline fn Slots.is_empty(self, slot: Size) -> Bool { not @taken.has(slot) }
 
 // Returns the first empty slot in `from..to`.

@@ -23,6 +23,10 @@ test "a key is found in the slot where it was put" {
   expect slots.key_at(2) is none and slots.is_empty(2)
 }
 
+test "only the keys in a range are counted" {
+  expect full_but_for([9, 10, 19, 20]).count_keys(10, 20) == 8
+}
+
 test "a search finds the first gap in its range" (gaps: List<Position>, a: Position, b: Position) {
   (from, to) = (min(a, b), max(a, b))
   expect full_but_for(gaps).first_empty(from, to) == plain_first_empty(gaps, from, to)
