@@ -28,3 +28,6 @@
 - A small table has fewer levels than the paper's formula gives, since its buckets run out. A tiny
   one has only the overflow, and one with a tiny overflow has no two-choice area.
 - Double hashing only uses steps that share no factor with the table's size, so any size works.
+- A slot that a key looks at twice, as it may in the overflow, counts as two probes.
+- A key outside the ones inserted is refused before any work is done, with exit code 2, like any
+  other bad option. Output that can't be written gives exit code 1.

@@ -33,3 +33,35 @@ test "failed insertions have a section of their own" with scenarios {
     )
   })
 }
+
+const full_200: [u8] = embed "../test/golden/full_200.txt"
+
+// Key 1 is placed at once. In the funnel, key 199 reaches the overflow, and key 200 fails.
+test "a whole report, with routes" with scenarios {
+  with_tool(() => {
+    expect run_command("-n 200 -e 0 -k 1 -k 199 -k 200")
+      == CommandResult { stdout: full_200.utf8_lossy() }
+  })
+}
+
+test "only a key that was inserted has a route" with scenarios {
+  with_tool(() => {
+    expect run_command("-n 100 -e 10% -k 90").exit_code == 0
+    expect run_command("-n 100 -e 10% -k 1 -k {each(91, 0, -1, 1 << 32)}")
+      == refusal("--key must be 1 to 90, the number of keys")
+  })
+}
+
+test "the seed alone decides the results" with scenarios {
+  with_tool(() => {
+    results = [5, 5, 6].map(seed => run_command("-n 300 -s {seed}").stdout.lines()[1..].join("\n"))
+    expect results[0] == results[1] and results[0] != results[2]
+  })
+}
+
+test "any small experiment can be reported" (size: u8, empty: Fraction, seed: u64) with scenarios {
+  with_tool(() => {
+    result = run_command("-n {Int(size) + 1} -e {empty} -s {seed} -k 1")
+    expect result.exit_code == 0 and result.stdout.count("ROUTE OF KEY 1 ") == 3
+  })
+}

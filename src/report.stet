@@ -4,12 +4,13 @@ import unicode
 import ./experiment { Experiment }
 import ./funnel { Funnel }
 import ./lab { Trial }
-import ./slots { Insertion }
+import ./route_report
+import ./slots { Insertion, Key }
 import ./tally { Total }
 
 const bar_width = 20
 
-pub fn render(experiment: Experiment, trials: [Trial]) -> Text {
+pub fn render(experiment: Experiment, trials: [Trial], chosen_keys: [Key]) -> Text {
   var sections: List<Text> = [
     heading(experiment),
     summary(trials),
@@ -19,6 +20,11 @@ pub fn render(experiment: Experiment, trials: [Trial]) -> Text {
   ]
   for trial in trials {
     if trial.table is :funnel(funnel) { sections.push(occupancy(funnel)) }
+  }
+
+  for key in chosen_keys { sections.push(route_report.render(key, trials)) }
+  if chosen_keys.is_empty() {
+    sections.push("To see a key's routes, add an option such as --key {experiment.key_count()}\n")
   }
 
   sections.join("\n")
