@@ -14,8 +14,43 @@ const vacant: u32 = 0
 pub data Insertion { probes: Size, slot: Size? }
 
 pub type Slots { keys: List<u32>, taken: Bits, full_words: Bits }
+  claim every slot: Int {
+    @taken.is_set(slot) == (0 <= slot < @keys.size and @keys[slot] != vacant)
+  }
+  claim every slot in 0..@keys.size {
+    if @full_words.is_set(slot / word_size) { @taken.is_set(slot) }
+  }
+
+  // A key never moves, and is never overwritten.
+  claim every method { @keeps_keys_of(old self) }
+
+// Whether the slot exists and holds a key.
+pub spec fn Slots.is_taken(self, slot: Int) -> Bool { @content(slot) != vacant }
+
+spec fn Slots.content(self, slot: Int) -> u32 {
+  if 0 <= slot < @keys.size { @keys[slot] } else { vacant }
+}
+
+pub spec fn Slots.keeps_keys_of(self, before: Slots) -> Bool {
+  @keys.size == before.keys.size and every slot in 0..@keys.size {
+    if before.is_taken(slot) { @keys[slot] == before.keys[slot] }
+  }
+}
+
+// Whether the only change since `before` is that the key went into the slot, which was empty. If
+// there's no slot, nothing has changed.
+pub spec fn Slots.has_gained(self, before: Slots, slot: Size?, key: Key) -> Bool {
+  @keys.size == before.keys.size
+    and (if slot is some(new) { new < @keys.size and not before.is_taken(new) } else { true })
+    and every other in 0..@keys.size {
+      @keys[other] == if slot == other { key } else { before.keys[other] }
+    }
+}
 
 pub fn Slots.new(size: Size) -> Slots {
+  claim result.size() == size
+  claim every slot: Int { not result.is_taken(slot) }
+
   Slots {
     keys: List.filled(size, vacant),
     taken: Bits.new(size),
@@ -31,10 +66,18 @@ pub fn Slots.count_keys(self, from: Size, to: Size) -> Size {
   @keys[from..to].count(key => key != vacant)
 }
 
-pub inline fn Slots.is_empty(self, slot: Size) -> Bool { not @taken.has(slot) }
+pub inline fn Slots.is_empty(self, slot: Size) -> Bool {
+  claim result == not @is_taken(slot)
+
+  not @taken.has(slot)
+}
 
 // Returns the first empty slot in `from..to`.
 pub inline fn Slots.first_empty(self, from: Size, to: Size) -> Size? {
+  require to <= @size()
+  claim if result is some(slot) { from <= slot < to and not @is_taken(slot) }
+  claim every slot in from..(result else to) { @is_taken(slot) }
+
   near = min(to, from + word_size)
   if @taken.first_clear(from, near) is some(slot) { return slot }
   if near == to { return none }
@@ -45,6 +88,7 @@ pub inline fn Slots.first_empty(self, from: Size, to: Size) -> Size? {
 
 pub inline fn Slots.put(edit self, slot: Size, key: Key) {
   require @is_empty(slot)
+  claim @has_gained(old self, slot, key)
 
   @keys[slot] = key
   @taken.set(slot)
