@@ -11,19 +11,48 @@ pub type Funnel { pub readonly layout: Layout, hasher: Hasher, pub readonly slot
 pub data Bucket { index: Size, start: Size, end: Size }
 
 pub fn Funnel.new(take layout: Layout, hasher: Hasher) -> Funnel {
+  claim result.slots.size() == (old layout).two_choice_area.end()
+
   slots = Slots.new(layout.two_choice_area.end())
   Funnel { layout, hasher, slots }
 }
 
 pub inline fn Funnel.insert(edit self, key: Key) -> Insertion {
+  claim @slots.has_gained(old @slots, result.slot, key)
+  claim (old self).obeys_levels(key, result)
+
   insertion = @probe_levels(key)
   if insertion.slot is some(slot) { @slots.put(slot, key) }
   insertion
 }
 
+// The rule of the funnel, for an insertion into this table.
+spec fn Funnel.obeys_levels(self, key: Key, insertion: Insertion) -> Bool {
+  every level, area in @layout.levels {
+    bucket = @level_bucket(key, level)
+    if insertion.slot is some(slot) and slot < area.end() {
+      // If the key stops at this level, it's in its own bucket, and has passed no empty slot there.
+      slot < area.start or (bucket.start <= slot < bucket.end and @is_full(bucket.start, slot))
+    } else {
+      // It goes past this level, or fails, only if its bucket here is full.
+      @is_full(bucket.start, bucket.end)
+    }
+  }
+}
+
+spec fn Funnel.is_full(self, start: Int, end: Int) -> Bool {
+  every slot in start..end { @slots.is_taken(slot) }
+}
+
 inline fn Funnel.probe_levels(self, key: Key) -> Insertion {
+  claim @obeys_levels(key, result)
+
   var probes = 0
   for level in 0..@layout.levels.size {
+    invariant every above in 0..level {
+      @is_full(@level_bucket(key, above).start, @level_bucket(key, above).end)
+    }
+
     bucket = @level_bucket(key, level)
     if @slots.first_empty(bucket.start, bucket.end) is some(slot) {
       return Insertion { probes: probes + slot - bucket.start + 1, slot }
@@ -41,11 +70,18 @@ inline fn Funnel.probe_levels(self, key: Key) -> Insertion {
 }
 
 pub inline fn Funnel.level_bucket(self, key: Key, level: Size) -> Bucket {
+  require level < @layout.levels.size
+  claim never panics
+
   @choose_bucket(@layout.levels[level], key, draw: level)
 }
 
 // Returns the slots that a key tries in the first overflow area, in order.
 pub fn Funnel.random_slots(self, key: Key) -> List<Size> {
+  claim every slot in result {
+    @layout.random_area.start <= slot < @layout.random_area.end()
+  }
+
   List.filled_by(@layout.random_tries, attempt => {
     @choose_bucket(@layout.random_area, key, draw: @layout.levels.size + attempt).start
   })
@@ -54,6 +90,10 @@ pub fn Funnel.random_slots(self, key: Key) -> List<Size> {
 // Returns the slots that a key tries in the second. Buckets fill from the front, so by alternating
 // between two of them, the key ends up in the emptier one.
 pub fn Funnel.two_choice_slots(self, key: Key) -> List<Size> {
+  claim every slot in result {
+    @layout.two_choice_area.start <= slot < @layout.two_choice_area.end()
+  }
+
   area = @layout.two_choice_area
   if area.buckets == 0 { return [] }
 
@@ -63,6 +103,9 @@ pub fn Funnel.two_choice_slots(self, key: Key) -> List<Size> {
 }
 
 inline fn Funnel.choose_bucket(self, area: Area, key: Key, draw: Size) -> Bucket {
+  claim area.start <= result.start and result.end <= area.end()
+  claim result.end == result.start + area.bucket_size
+
   index = @hasher.choose(key, draw, area.buckets)
   start = area.start + index * area.bucket_size
   Bucket { index, start, end: start + area.bucket_size }

@@ -5,21 +5,45 @@
 import ./experiment { SlotCount }
 import ./fraction { Fraction }
 
+type Count = Int where 0 <= it <= experiment.max_slots
+type BucketSize = Int where 1 <= it <= 64  // twice the logarithm of the largest table's size
+
 // A run of slots that's divided into equal buckets.
-pub data Area { start: Size, buckets: Size, bucket_size: Size }
+pub data Area { start: Count, buckets: Count, bucket_size: BucketSize }
 
 pub fn Area.size(self) -> Size { @buckets * @bucket_size }
 
 pub fn Area.end(self) -> Size { @start + @size() }
 
-pub data Layout {
-  levels: List<Area>,
-  random_area: Area,      // the first overflow area, whose buckets are single slots
-  random_tries: Size,     // how many of those a key tries
-  two_choice_area: Area,  // the second, in which a key tries two buckets. It may have none.
+pub type Layout {
+  pub readonly levels: List<Area>,
+  pub readonly random_area: Area,   // the first overflow area, whose buckets are single slots
+  pub readonly random_tries: Size,  // how many of those a key tries
+  // the second, in which a key tries two buckets. It may have none.
+  pub readonly two_choice_area: Area,
+}
+  // The areas follow each other with no gap or overlap.
+  claim are_stacked(@levels, @random_area.start), @two_choice_area.start == @random_area.end()
+
+  // Every level has a bucket, and none is larger than the one above it.
+  claim @levels.size <= experiment.max_slots, every level in @levels { level.buckets > 0 }
+  claim every index in 1..@levels.size { @levels[index].size() <= @levels[index - 1].size() }
+
+// Whether the levels cover exactly the slots in `0..end`, in order.
+spec fn are_stacked(levels: [Area], end: Int) -> Bool {
+  (every index, level in levels {
+    level.start == if index == 0 { 0 } else { levels[index - 1].end() }
+  })
+    and (every above in 0..levels.size {
+      every below in above + 1..levels.size { levels[above].end() <= levels[below].start }
+    })
+    and (every level in levels { level.end() <= end })
+    and end == if levels.size == 0 { 0 } else { levels[levels.size - 1].end() }
 }
 
 pub fn Layout.new(slots: SlotCount, empty: Fraction) -> Layout {
+  claim result.two_choice_area.end() == slots
+
   // The paper assumes that δ is at most 1/8, and its formulas have no answer for 0.
   one_in = (F64(empty.denominator) / F64(empty.numerator)).clamp(8.0, F64(max(slots, 8)))
   bucket_size = round_up(2.0 * one_in.log2())
@@ -44,9 +68,20 @@ pub fn Layout.area_name(self, index: Size) -> Text {
 
 // Each level takes a quarter of the buckets that are left, which makes it three quarters of the one
 // above. Any that are left after `max_levels` go to the overflow.
-fn shrinking_levels(total_buckets: Size, bucket_size: Size, max_levels: Size) -> List<Area> {
+fn shrinking_levels(total_buckets: Size, bucket_size: BucketSize, max_levels: Size) -> List<Area> {
+  claim are_stacked(result, result.last()?.end() else 0)
+  claim result.size <= max_levels, every level in result { level.buckets > 0 }
+  claim every index in 1..result.size { result[index].size() <= result[index - 1].size() }
+
   var levels = List<Area>(), buckets_left = total_buckets, start = 0
   while buckets_left > 0 and levels.size < max_levels {
+    invariant are_stacked(levels, start)
+    invariant levels.size <= max_levels, every level in levels { level.buckets > 0 }
+    invariant every index in 1..levels.size { levels[index].size() <= levels[index - 1].size() }
+    invariant if levels.last() is some(last) {
+      last.bucket_size == bucket_size and buckets_left <= 4 * last.buckets
+    }
+
     level = Area { start, buckets: buckets_left.ceil_div(4), bucket_size }
     levels.push(level)
     buckets_left -= level.buckets
