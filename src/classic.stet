@@ -12,12 +12,19 @@ pub type Classic {
   size_factors: List<u32>,  // the primes that divide the number of slots
   pub readonly slots: Slots,
 }
+  claim @slots.size() > 0
 
 pub fn Classic.new(probing: Probing, size: SlotCount, hasher: Hasher) -> Classic {
+  claim result.slots.size() == size
+
   Classic { probing, hasher, size_factors: prime_factors(size), slots: Slots.new(size) }
 }
 
-pub inline fn Classic.home(self, key: Key) -> Size { @hasher.choose(key, 0, @slots.size()) }
+pub inline fn Classic.home(self, key: Key) -> Size {
+  claim never panics
+
+  @hasher.choose(key, 0, @slots.size())
+}
 
 // A step that shared a factor with the table's size would miss some slots, so it's drawn again.
 pub fn Classic.step(self, key: Key) -> Size {
@@ -33,6 +40,9 @@ pub fn Classic.step(self, key: Key) -> Size {
 
 // This fails only if the table is completely full.
 pub inline fn Classic.insert(edit self, key: Key) -> Insertion {
+  claim @slots.has_gained(old @slots, result.slot, key)
+  claim if @probing is :linear { (old self).is_linear_search(key, result) }
+
   insertion = match @probing {
     :linear => @probe_linearly(key)
     :double => @probe_by_steps(key)
@@ -42,7 +52,22 @@ pub inline fn Classic.insert(edit self, key: Key) -> Insertion {
   insertion
 }
 
+// Whether looking at one slot after another, from the key's home, would end in this way.
+spec fn Classic.is_linear_search(self, key: Key, insertion: Insertion) -> Bool {
+  (home, size, probes) = (@home(key), @slots.size(), insertion.probes)
+  if insertion.slot is some(slot) {
+    1 <= probes <= size
+      and slot == (home + probes - 1) % size
+      and not @slots.is_taken(slot)
+      and every passed in 0..probes - 1 { @slots.is_taken((home + passed) % size) }
+  } else {
+    probes == size and every slot in 0..size { @slots.is_taken(slot) }
+  }
+}
+
 inline fn Classic.probe_linearly(self, key: Key) -> Insertion {
+  claim @is_linear_search(key, result)
+
   (home, size) = (@home(key), @slots.size())
   if @slots.first_empty(home, size) is some(slot) {
     return Insertion { probes: slot - home + 1, slot }

@@ -21,13 +21,27 @@ pub type Table = classic(Classic) | funnel(Funnel)
 // A table that has been filled, and what that cost.
 pub data Trial { method: Method, table: Table, tally: Tally, ending: Ending }
 
+// Whether the method had the slots that were asked for, and counted as many insertions as there are
+// keys.
+spec fn Trial.is_fair(self, experiment: Experiment) -> Bool {
+  @table.size() == experiment.slots
+    and @tally.placed.keys + @tally.failed.keys == experiment.key_count()
+}
+
 pub fn run(experiment: Experiment) -> List<Trial> {
+  claim result.size == Method.all.size, every trial in result { trial.is_fair(experiment) }
+
   parallel.map(Method.all, method => run_trial(method, experiment))
 }
 
 fn run_trial(method: Method, experiment: Experiment) -> Trial {
+  claim result.is_fair(experiment)
+
   var table = Table(method, experiment), tally = Tally(), ending = Ending(experiment.key_count())
-  for number in 1..=experiment.key_count() {
+  for number in 1..experiment.key_count() + 1 {
+    invariant table.size() == experiment.slots
+    invariant tally.placed.keys + tally.failed.keys == number - 1
+
     key = Key(number)
     insertion = table.insert(key)
     tally.add(key, insertion)
@@ -43,6 +57,13 @@ fn Table.new(method: Method, experiment: Experiment) -> Table {
     :linear => :classic(Classic(:linear, experiment.slots, hasher))
     :double => :classic(Classic(:double, experiment.slots, hasher))
     :funnel => :funnel(Funnel(Layout(experiment.slots, experiment.empty), hasher))
+  }
+}
+
+spec fn Table.size(self) -> Int {
+  match self {
+    :classic(classic) => classic.slots.size()
+    :funnel(funnel) => funnel.slots.size()
   }
 }
 

@@ -22,10 +22,20 @@ pub type Tally {
   pub readonly failed: Total = Total {},
   pub readonly first_failed: List<Key> = [],
 }
+  claim @histogram.sum() == @placed.keys
 
 pub fn Tally.new() -> Tally { Tally {} }
 
 pub inline fn Tally.add(edit self, key: Key, insertion: Insertion) {
+  claim if insertion.slot is none {
+    @failed.has_counted(old @failed, insertion)
+      and @placed == old @placed
+      and @histogram == old @histogram
+      and @worst == old @worst
+  } else {
+    @placed.has_counted(old @placed, insertion) and @failed == old @failed
+  }
+
   probes = insertion.probes
   if insertion.slot is none {
     @failed.add(probes)
@@ -36,6 +46,10 @@ pub inline fn Tally.add(edit self, key: Key, insertion: Insertion) {
   @placed.add(probes)
   @histogram[bin_of(probes)] += 1
   if probes > (@worst?.probes else 0) { @worst = Worst { key, probes } }
+}
+
+spec fn Total.has_counted(self, before: Total, insertion: Insertion) -> Bool {
+  @keys == before.keys + 1 and @probes == before.probes + insertion.probes
 }
 
 pub inline fn Total.add(edit self, probes: Size) {
