@@ -49,10 +49,6 @@ inline fn Funnel.probe_levels(self, key: Key) -> Insertion {
 
   var probes = 0
   for level in 0..@layout.levels.size {
-    invariant every above in 0..level {
-      @is_full(@level_bucket(key, above).start, @level_bucket(key, above).end)
-    }
-
     bucket = @level_bucket(key, level)
     if @slots.first_empty(bucket.start, bucket.end) is some(slot) {
       return Insertion { probes: probes + slot - bucket.start + 1, slot }

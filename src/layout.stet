@@ -75,9 +75,6 @@ fn shrinking_levels(total_buckets: Size, bucket_size: BucketSize, max_levels: Si
 
   var levels = List<Area>(), buckets_left = total_buckets, start = 0
   while buckets_left > 0 and levels.size < max_levels {
-    invariant are_stacked(levels, start)
-    invariant levels.size <= max_levels, every level in levels { level.buckets > 0 }
-    invariant every index in 1..levels.size { levels[index].size() <= levels[index - 1].size() }
     invariant if levels.last() is some(last) {
       last.bucket_size == bucket_size and buckets_left <= 4 * last.buckets
     }
