@@ -87,7 +87,7 @@ pub inline fn Slots.first_empty(self, from: Size, to: Size) -> Size? {
 }
 
 pub inline fn Slots.put(edit self, slot: Size, key: Key) {
-  require @is_empty(slot)
+  proved require not @is_taken(slot)
   claim @has_gained(old self, slot, key)
 
   @keys[slot] = key
