@@ -17,10 +17,9 @@ pub fn Area.end(self) -> Size { @start + @size() }
 
 pub type Layout {
   pub readonly levels: List<Area>,
-  pub readonly random_area: Area,   // the first overflow area, whose buckets are single slots
-  pub readonly random_tries: Size,  // how many of those a key tries
-  // the second, in which a key tries two buckets. It may have none.
-  pub readonly two_choice_area: Area,
+  pub readonly random_area: Area,      // the first overflow area, whose buckets are single slots
+  pub readonly random_tries: Size,     // how many of those a key tries
+  pub readonly two_choice_area: Area,  // the second, which a small table may leave without buckets
 }
   // The areas follow each other with no gap or overlap.
   claim are_stacked(@levels, @random_area.start), @two_choice_area.start == @random_area.end()
@@ -31,20 +30,20 @@ pub type Layout {
 
 // Whether the levels cover exactly the slots in `0..end`, in order.
 spec fn are_stacked(levels: [Area], end: Int) -> Bool {
-  (every index, level in levels {
-    level.start == if index == 0 { 0 } else { levels[index - 1].end() }
-  })
-    and (every above in 0..levels.size {
-      every below in above + 1..levels.size { levels[above].end() <= levels[below].start }
-    })
-    and (every level in levels { level.end() <= end })
-    and end == if levels.size == 0 { 0 } else { levels[levels.size - 1].end() }
+  end == end_of(levels) and every index, level in levels {
+    level.start == end_of(levels[..index])
+      and level.end() <= end
+      and every above in 0..index { levels[above].end() <= level.start }
+  }
 }
+
+spec fn end_of(levels: [Area]) -> Int { levels.last()?.end() else 0 }
 
 pub fn Layout.new(slots: SlotCount, empty: Fraction) -> Layout {
   claim result.two_choice_area.end() == slots
 
-  // The paper assumes that δ is at most 1/8, and its formulas have no answer for 0.
+  // The paper assumes that δ is at most 1/8, and its formulas have no answer for 0, so less than
+  // one slot counts as one.
   one_in = (F64(empty.denominator) / F64(empty.numerator)).clamp(8.0, F64(max(slots, 8)))
   bucket_size = round_up(2.0 * one_in.log2())
   max_levels = round_up(4.0 * one_in.log2() + 10.0)
@@ -69,7 +68,7 @@ pub fn Layout.area_name(self, index: Size) -> Text {
 // Each level takes a quarter of the buckets that are left, which makes it three quarters of the one
 // above. Any that are left after `max_levels` go to the overflow.
 fn shrinking_levels(total_buckets: Size, bucket_size: BucketSize, max_levels: Size) -> List<Area> {
-  claim are_stacked(result, result.last()?.end() else 0)
+  claim are_stacked(result, end_of(result))
   claim result.size <= max_levels, every level in result { level.buckets > 0 }
   claim every index in 1..result.size { result[index].size() <= result[index - 1].size() }
 
