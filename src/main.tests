@@ -34,13 +34,36 @@ test "failed insertions have a section of their own" with scenarios {
   })
 }
 
+test "three failed keys are named, and any more are counted" with scenarios {
+  with_tool(() => {
+    expect run_command("-n 500 -e 0 -s 16").stdout
+      .lines()
+      .has(
+        "funnel hashing: 3 keys found no room, after 552 probes in all: key 498, key 499, key 500."
+      )
+    expect run_command("-n 500 -e 0 -s 37").stdout
+      .lines()
+      .has(
+        "funnel hashing: 4 keys found no room, after 736 probes in all: key 495, key 497, key 498 and 1 more."
+      )
+  })
+}
+
 const full_200: [u8] = embed "../test/golden/full_200.txt"
+const full_1000: [u8] = embed "../test/golden/full_1000.txt"
 
 // Key 1 is placed at once. In the funnel, key 199 reaches the overflow, and key 200 fails.
 test "a whole report, with routes" with scenarios {
   with_tool(() => {
     expect run_command("-n 200 -e 0 -k 1 -k 199 -k 200")
       == CommandResult { stdout: full_200.utf8_lossy() }
+  })
+}
+
+// This funnel has a two-choice area, whose last slot goes to key 1000.
+test "a whole report, with both overflow areas" with scenarios {
+  with_tool(() => {
+    expect run_command("-n 1000 -e 0 -k 1000") == CommandResult { stdout: full_1000.utf8_lossy() }
   })
 }
 
