@@ -1,5 +1,6 @@
 // These tests run the real main on a simulated machine.
 import server/scenarios { CommandResult, run_command }
+import ./plain_report
 
 fn with_tool(scene: fn()) { scenarios.run(main, autostart: false, scene) }
 
@@ -86,5 +87,53 @@ test "any small experiment can be reported" (size: u8, empty: Fraction, seed: u6
   with_tool(() => {
     result = run_command("-n {Int(size) + 1} -e {empty} -s {seed} -k 1")
     expect result.exit_code == 0 and result.stdout.count("ROUTE OF KEY 1 ") == 3
+  })
+}
+
+// Returns the report, after comparing its every line with the plain version's.
+fn check_against_plain(experiment: Experiment, chosen_keys: [Int]) -> Text {
+  key_options = chosen_keys.map(key => " -k {key}").join("")
+  result =
+    run_command("-n {experiment.slots} -e {experiment.empty} -s {experiment.seed}{key_options}")
+  expect result.exit_code == 0 and result.stderr == ""
+  expect plain_report.unpadded_lines(result.stdout)
+    == plain_report.expected_lines(experiment, chosen_keys)
+  result.stdout
+}
+
+test "a report says what a plain version of the lab finds" (
+  size: u8,
+  empty: Fraction,
+  seed: u64,
+  picks: List<u8>,
+) with scenarios {
+  experiment = Experiment { slots: Int(size) + 1, empty, seed }
+  with_tool(() => {
+    _ = check_against_plain(experiment, picks.map(pick => 1 + Int(pick) % experiment.key_count()))
+  })
+}
+
+test "so does a full table's, with the routes of its last keys" (size: u8, seed: u64)
+    with scenarios {
+  slots = Int(size) + 1
+  with_tool(() => { _ = check_against_plain(full(slots, seed), last_keys(slots)) })
+}
+
+fn full(slots: SlotCount, seed: u64) -> Experiment {
+  Experiment { slots, empty: Fraction { numerator: 0, denominator: 1 }, seed }
+}
+
+fn last_keys(count: Int) -> List<Int> { List.filled_by(min(count, 30), index => count - index) }
+
+// Small tables seldom have these lines.
+test "so do the reports that have rare lines" with scenarios {
+  (slots, seed, rare) = each(
+    (500, u64(37), "and 1 more."),
+    (1000, u64(1), "two-choice overflow - 15 room"),
+    (1000, u64(16), "two-choice overflow - 16 full"),
+  )
+  with_tool(() => {
+    report = check_against_plain(full(slots, seed), last_keys(slots))
+    expect plain_report.unpadded_lines(report).any(line => line.contains(rare))
   })
 }
