@@ -40,7 +40,7 @@ fn run_trial(method: Method, experiment: Experiment) -> Trial {
   var table = Table(method, experiment), tally = Tally(), ending = Ending(experiment.key_count())
   for number in 1..experiment.key_count() + 1 {
     invariant table.size() == experiment.slots
-    invariant tally.placed.keys + tally.failed.keys == number - 1
+    invariant tally.history.size == number - 1
 
     key = Key(number)
     insertion = table.insert(key)
