@@ -1,7 +1,7 @@
 // Keeps what the last insertions cost: the very last one by one, and the last 10, 100, 1,000 and so
 // on as totals.
 import ./slots { Insertion, Key }
-import ./tally { Total }
+import ./tally { Total, placed_in }
 
 const keys_to_list = 10
 
@@ -9,12 +9,36 @@ const keys_to_list = 10
 pub data Stretch { length: Size, placed: Total = Total {} }
 
 pub type Ending {
-  last_key: Size,
+  pub readonly last_key: Size,
   pub readonly stretches: List<Stretch>,  // longest first
   pub readonly insertions: List<(Key, Insertion)> = [],
+  pub readonly history: ProofOnly<List<Insertion>> = proof_only([]),  // key 1's comes first
+}
+  claim @history.size <= @last_key
+  claim are_longest_first(@stretches)
+  claim every stretch in @stretches {
+    stretch.length < @last_key
+      and stretch.placed.is_total_of(placed_in(last_of(@history, @last_key, stretch.length)))
+  }
+  claim @insertions.size == last_of(@history, @last_key, keys_to_list).size
+  claim every index, (key, insertion) in @insertions {
+    key == @history.size - @insertions.size + index + 1 and insertion == @history[key - 1]
+  }
+
+// The insertions so far that will be among the last `length`, once `last_key` is in.
+spec fn last_of(history: [Insertion], last_key: Int, length: Int) -> [Insertion] {
+  history[min(max(last_key - length, 0), history.size)..]
+}
+
+spec fn are_longest_first(stretches: [Stretch]) -> Bool {
+  every index, stretch in stretches {
+    every later in index + 1..stretches.size { stretches[later].length < stretch.length }
+  }
 }
 
 pub fn Ending.new(last_key: Size) -> Ending {
+  claim result.last_key == last_key and result.history == []
+
   var stretches = List<Stretch>(), length = keys_to_list
   while length < last_key {
     stretches.insert(0, Stretch { length })
@@ -25,6 +49,10 @@ pub fn Ending.new(last_key: Size) -> Ending {
 }
 
 pub inline fn Ending.add(edit self, key: Key, insertion: Insertion) {
+  proved require key == @history.size + 1 and key <= @last_key
+  claim @history == old @history + [insertion] and @last_key == old @last_key
+
+  @history = proof_only(@history + [insertion])
   keys_to_come = @last_key - key
   if keys_to_come < keys_to_list { @insertions.push((key, insertion)) }
   if insertion.slot is none { return }

@@ -40,7 +40,8 @@ fn run_trial(method: Method, experiment: Experiment) -> Trial {
   var table = Table(method, experiment), tally = Tally(), ending = Ending(experiment.key_count())
   for number in 1..experiment.key_count() + 1 {
     invariant table.size() == experiment.slots
-    invariant tally.history.size == number - 1
+    invariant tally.history.size == number - 1 and ending.history == tally.history
+    invariant ending.last_key == experiment.key_count()
 
     key = Key(number)
     insertion = table.insert(key)
