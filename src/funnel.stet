@@ -4,8 +4,13 @@
 import ./hashing { Hasher }
 import ./layout { Area, Layout }
 import ./slots { Insertion, Key, Slots }
+import ./textbook
 
-pub type Funnel { pub readonly layout: Layout, hasher: Hasher, pub readonly slots: Slots }
+pub type Funnel {
+  pub readonly layout: Layout,
+  pub readonly hasher: Hasher,
+  pub readonly slots: Slots,
+}
 
 // The slots in `start..end`, and their bucket's position in its area.
 pub data Bucket { index: Size, start: Size, end: Size }
@@ -20,10 +25,15 @@ pub fn Funnel.new(take layout: Layout, hasher: Hasher) -> Funnel {
 pub inline fn Funnel.insert(edit self, key: Key) -> Insertion {
   claim @slots.has_gained(old @slots, result.slot, key)
   claim (old self).obeys_levels(key, result)
+  claim (old @slots).is_search(@sequence(key), result)
 
   insertion = @probe_levels(key)
   if insertion.slot is some(slot) { @slots.put(slot, key) }
   insertion
+}
+
+pub spec fn Funnel.sequence(self, key: Key) -> [Int] {
+  textbook.funnel_sequence(@layout, @hasher, key)
 }
 
 // The rule of the funnel, for an insertion into this table.
@@ -46,18 +56,30 @@ spec fn Funnel.is_full(self, start: Int, end: Int) -> Bool {
 
 inline fn Funnel.probe_levels(self, key: Key) -> Insertion {
   claim @obeys_levels(key, result)
+  claim @slots.is_search(@sequence(key), result)
 
   var probes = 0
   for level in 0..@layout.levels.size {
+    spec above = textbook.slots_above(@layout, @hasher, key, level)
+
+    invariant probes == above.size and every slot in above { @slots.is_taken(slot) }
+
     bucket = @level_bucket(key, level)
     if @slots.first_empty(bucket.start, bucket.end) is some(slot) {
+      proof textbook.areas_come_in_order(@layout, @hasher, key, level + 1, @layout.levels.size + 2)
       return Insertion { probes: probes + slot - bucket.start + 1, slot }
     }
 
     probes += bucket.end - bucket.start
   }
 
-  for slot in @random_slots(key) + @two_choice_slots(key) {
+  overflow = @random_slots(key) + @two_choice_slots(key)
+  spec in_levels = textbook.slots_above(@layout, @hasher, key, @layout.levels.size)
+  prove @sequence(key) == in_levels + overflow
+  for tried, slot in overflow {
+    invariant probes == in_levels.size + tried
+    invariant every passed in 0..tried { @slots.is_taken(overflow[passed]) }
+
     probes += 1
     if @slots.is_empty(slot) { return Insertion { probes, slot } }
   }
@@ -68,6 +90,7 @@ inline fn Funnel.probe_levels(self, key: Key) -> Insertion {
 pub inline fn Funnel.level_bucket(self, key: Key, level: Size) -> Bucket {
   require level < @layout.levels.size
   claim never panics
+  claim range_list(result.start, result.end) == textbook.slots_in(@layout, @hasher, key, level)
 
   @choose_bucket(@layout.levels[level], key, draw: level)
 }
@@ -77,6 +100,8 @@ pub fn Funnel.random_slots(self, key: Key) -> List<Size> {
   claim every slot in result {
     @layout.random_area.start <= slot < @layout.random_area.end()
   }
+
+  claim result == textbook.slots_in(@layout, @hasher, key, @layout.levels.size)
 
   List.filled_by(@layout.random_tries, attempt => {
     @choose_bucket(@layout.random_area, key, draw: @layout.levels.size + attempt).start
@@ -90,6 +115,8 @@ pub fn Funnel.two_choice_slots(self, key: Key) -> List<Size> {
     @layout.two_choice_area.start <= slot < @layout.two_choice_area.end()
   }
 
+  claim result == textbook.slots_in(@layout, @hasher, key, @layout.levels.size + 1)
+
   area = @layout.two_choice_area
   if area.buckets == 0 { return [] }
 
@@ -101,6 +128,7 @@ pub fn Funnel.two_choice_slots(self, key: Key) -> List<Size> {
 inline fn Funnel.choose_bucket(self, area: Area, key: Key, draw: Size) -> Bucket {
   claim area.start <= result.start and result.end <= area.end()
   claim result.end == result.start + area.bucket_size
+  claim result.start == textbook.bucket_start(area, @hasher, key, draw)
 
   index = @hasher.choose(key, draw, area.buckets)
   start = area.start + index * area.bucket_size

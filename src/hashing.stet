@@ -14,6 +14,11 @@ pub inline fn Hasher.choose(self, key: Key, draw: Size, count: Size) -> Size {
   Int(mix(@salt +% position *% golden_ratio).mul_high(u64(count)))
 }
 
+// What `choose` returns, for claims, which need an answer even where it would panic.
+pub spec fn Hasher.choice(self, key: Key, draw: Int, count: Int) -> Int {
+  if 0 <= draw < 1 << 32 and 0 < count <= 1 << 56 { @choose(key, draw, count) } else { 0 }
+}
+
 // These constants are SplitMix64's.
 const golden_ratio: u64 = 0x9e37_79b9_7f4a_7c15
 

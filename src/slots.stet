@@ -13,6 +13,17 @@ const vacant: u32 = 0
 // room.
 pub data Insertion { probes: Size, slot: Size? }
 
+// The number of slots that the key found taken.
+pub spec fn Insertion.passed(self) -> Int {
+  if @slot is none { @probes } else { @probes - 1 }
+}
+
+// Whether the key went into the last slot that it looked at, or else failed after looking at all.
+pub spec fn Insertion.fits(self, sequence: [Int]) -> Bool {
+  slot = @slot else return @probes == sequence.size
+  1 <= @probes <= sequence.size and slot == sequence[@probes - 1]
+}
+
 pub type Slots { keys: List<u32>, taken: Bits, full_words: Bits }
   claim every slot: Int {
     @taken.is_set(slot) == (0 <= slot < @keys.size and @keys[slot] != vacant)
@@ -45,6 +56,14 @@ pub spec fn Slots.has_gained(self, before: Slots, slot: Size?, key: Key) -> Bool
     and every other in 0..@keys.size {
       @keys[other] == if slot == other { key } else { before.keys[other] }
     }
+}
+
+// Whether looking at the slots in `sequence` one at a time, until one is empty, would end in this
+// way.
+pub spec fn Slots.is_search(self, sequence: [Int], insertion: Insertion) -> Bool {
+  insertion.fits(sequence)
+    and (if insertion.slot is some(slot) { not @is_taken(slot) } else { true })
+    and every probe in 0..insertion.passed() { @is_taken(sequence[probe]) }
 }
 
 pub fn Slots.new(size: Size) -> Slots {
