@@ -1,5 +1,6 @@
 // Linear probing and double hashing. Each starts at the key's home slot, and steps around the table
 // until it finds an empty one. They differ only in the length of a step.
+import ./divisors { prime_factors }
 import ./experiment { SlotCount }
 import ./hashing { Hasher }
 import ./slots { Insertion, Key, Slots }
@@ -88,16 +89,4 @@ inline fn Classic.probe_by_steps(self, key: Key) -> Insertion {
   }
 
   Insertion { probes: size, slot: none }
-}
-
-fn prime_factors(number: SlotCount) -> List<u32> {
-  var factors = List<u32>(), rest: Int = number, candidate = 2
-  while candidate * candidate <= rest {
-    if rest % candidate == 0 { factors.push(u32(candidate)) }
-    while rest % candidate == 0 { rest /= candidate }
-    candidate += 1
-  }
-
-  if rest > 1 { factors.push(u32(rest)) }
-  factors
 }

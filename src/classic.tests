@@ -1,12 +1,3 @@
-test prime_factors {
-  1             => []
-  2             => [2]
-  49            => [7]
-  1_000_000     => [2, 5]
-  4_294_967_291 => [4_294_967_291]
-  4_294_967_295 => [3, 5, 17, 257, 65_537]
-}
-
 // The textbook method, which looks at one slot after another.
 fn plain_insert(edit cells: List<Key?>, key: Key, home: Int, step: Int) -> Insertion {
   for tried in 0..cells.size {
