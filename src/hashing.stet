@@ -1,14 +1,18 @@
 // A family of hash functions, which gives each key as many independent random choices as it needs.
 import ./slots { Key }
 
+// The number of hash functions in the family.
+pub const draw_count = 1 << 32
+
 pub type Hasher { salt: u64 }
 
 pub fn Hasher.new(seed: u64) -> Hasher { Hasher { salt: mix(seed) } }
 
 // Returns the key's choice from `0..count`. Each `draw` is a different hash function.
 pub inline fn Hasher.choose(self, key: Key, draw: Size, count: Size) -> Size {
-  require count > 0
+  require count > 0 and draw < draw_count
   claim result < count
+  claim never panics
 
   position = (u64(u32(draw)) << 32) | u64(key)
   Int(mix(@salt +% position *% golden_ratio).mul_high(u64(count)))
@@ -16,7 +20,7 @@ pub inline fn Hasher.choose(self, key: Key, draw: Size, count: Size) -> Size {
 
 // What `choose` returns, for claims, which need an answer even where it would panic.
 pub spec fn Hasher.choice(self, key: Key, draw: Int, count: Int) -> Int {
-  if 0 <= draw < 1 << 32 and 0 < count <= 1 << 56 { @choose(key, draw, count) } else { 0 }
+  if 0 <= draw < draw_count and 0 < count <= 1 << 56 { @choose(key, draw, count) } else { 0 }
 }
 
 // These constants are SplitMix64's.

@@ -7,8 +7,10 @@ import ./experiment { Experiment }
 import ./funnel { Funnel }
 import ./hashing { Hasher }
 import ./layout { Layout }
-import ./slots { Insertion, Key }
+import ./slots { Insertion, Key, Slots }
 import ./tally { Tally }
+
+part proofs/lab
 
 pub table Method | title: Str {
   linear         | "linear probing"
@@ -19,32 +21,62 @@ pub table Method | title: Str {
 pub type Table = classic(Classic) | funnel(Funnel)
 
 // A table that has been filled, and what that cost.
-pub data Trial { method: Method, table: Table, tally: Tally, ending: Ending }
+pub type Trial {
+  pub readonly method: Method,
+  pub readonly table: Table,
+  pub readonly tally: Tally,
+  pub readonly ending: Ending,
+}
+  claim @table.method() == @method
 
-// Whether the method had the slots that were asked for, and counted as many insertions as there are
-// keys.
+  // The tally and the ending were given the same insertions, which are the ones that made the
+  // table.
+  claim @ending.history == @tally.history and @ending.last_key == @tally.history.size
+  claim @table.is_result_of(@tally.history)
+  claim @table.slots().key_count() == @tally.placed.keys
+  claim @method is :funnel or @tally.failed.keys == 0
+
+// Whether the method had the slots and the hash functions that were asked for, and counted as many
+// insertions as there are keys.
 spec fn Trial.is_fair(self, experiment: Experiment) -> Bool {
   @table.size() == experiment.slots
+    and @table.hasher() == Hasher(experiment.seed)
     and @tally.placed.keys + @tally.failed.keys == experiment.key_count()
+}
+
+// Whether inserting the keys 1, 2, 3 and so on by the textbook, in that order, would give these
+// insertions and leave this table.
+pub spec fn Table.is_result_of(self, history: [Insertion]) -> Bool {
+  @slots().holds_only(history) and every key: Key {
+    if key <= history.size { @slots().shows_search(@sequence(key), key, history[key - 1]) }
+  }
 }
 
 pub fn run(experiment: Experiment) -> List<Trial> {
   claim result.size == Method.all.size, every trial in result { trial.is_fair(experiment) }
+  claim every index, trial in result { trial.method == Method.all[index] }
 
   parallel.map(Method.all, method => run_trial(method, experiment))
 }
 
 fn run_trial(method: Method, experiment: Experiment) -> Trial {
-  claim result.is_fair(experiment)
+  claim result.is_fair(experiment) and result.method == method
 
   var table = Table(method, experiment), tally = Tally(), ending = Ending(experiment.key_count())
   for number in 1..experiment.key_count() + 1 {
-    invariant table.size() == experiment.slots
+    invariant table.size() == experiment.slots and table.method() == method
+    invariant table.hasher() == Hasher(experiment.seed)
     invariant tally.history.size == number - 1 and ending.history == tally.history
     invariant ending.last_key == experiment.key_count()
+    invariant table.is_result_of(tally.history)
+    invariant table.slots().key_count() == tally.placed.keys
+    invariant method is :funnel or tally.failed.keys == 0
 
     key = Key(number)
+    spec before = table
     insertion = table.insert(key)
+    proof history_grows(before, table, tally.history, key, insertion)
+    proof slots.full_count(table.slots())
     tally.add(key, insertion)
     ending.add(key, insertion)
   }
@@ -53,6 +85,10 @@ fn run_trial(method: Method, experiment: Experiment) -> Trial {
 }
 
 fn Table.new(method: Method, experiment: Experiment) -> Table {
+  claim result.method() == method and result.size() == experiment.slots
+  claim result.hasher() == Hasher(experiment.seed)
+  claim result.is_result_of([]) and result.slots().key_count() == 0
+
   hasher = Hasher(experiment.seed)
   match method {
     :linear => :classic(Classic(:linear, experiment.slots, hasher))
@@ -61,16 +97,53 @@ fn Table.new(method: Method, experiment: Experiment) -> Table {
   }
 }
 
-spec fn Table.size(self) -> Int {
-  match self {
-    :classic(classic) => classic.slots.size()
-    :funnel(funnel) => funnel.slots.size()
-  }
-}
-
 inline fn Table.insert(edit self, key: Key) -> Insertion {
+  claim @has_inserted(old self, key, result)
+  claim if result.slot is none and @method() is not :funnel {
+    every slot in 0..@size() { @slots().is_taken(slot) }
+  }
+
   match edit self {
     :classic(classic) => classic.insert(key)
     :funnel(funnel) => funnel.insert(key)
+  }
+}
+
+// Whether the key was inserted by the textbook, and nothing else has changed since `before`.
+spec fn Table.has_inserted(self, before: Table, key: Key, insertion: Insertion) -> Bool {
+  before.slots().is_search(before.sequence(key), insertion)
+    and @slots().has_gained(before.slots(), insertion.slot, key)
+    and @method() == before.method()
+    and @hasher() == before.hasher()
+    and every other: Key { @sequence(other) == before.sequence(other) }
+}
+
+spec fn Table.method(self) -> Method {
+  match self {
+    :classic(classic) => if classic.probing is :linear { :linear } else { :double }
+    :funnel(_) => :funnel
+  }
+}
+
+spec fn Table.hasher(self) -> Hasher {
+  match self {
+    :classic(classic) => classic.hasher
+    :funnel(funnel) => funnel.hasher
+  }
+}
+
+spec fn Table.slots(self) -> Slots {
+  match self {
+    :classic(classic) => classic.slots
+    :funnel(funnel) => funnel.slots
+  }
+}
+
+spec fn Table.size(self) -> Int { @slots().size() }
+
+spec fn Table.sequence(self, key: Key) -> [Int] {
+  match self {
+    :classic(classic) => classic.sequence(key)
+    :funnel(funnel) => funnel.sequence(key)
   }
 }

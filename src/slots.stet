@@ -5,6 +5,8 @@
 // says whether all 64 are.
 import ./bits { Bits, word_size }
 
+part proofs/slots
+
 pub type Key = u32 where it != vacant
 
 const vacant: u32 = 0
@@ -66,9 +68,27 @@ pub spec fn Slots.is_search(self, sequence: [Int], insertion: Insertion) -> Bool
     and every probe in 0..insertion.passed() { @is_taken(sequence[probe]) }
 }
 
+// Whether the key's search can still be seen: it's in the slot where it stopped, and every slot
+// that it passed holds an earlier key.
+pub spec fn Slots.shows_search(self, sequence: [Int], key: Key, insertion: Insertion) -> Bool {
+  insertion.fits(sequence)
+    and (if insertion.slot is some(slot) { @content(slot) == key } else { true })
+    and every probe in 0..insertion.passed() { vacant < @content(sequence[probe]) < key }
+}
+
+// Whether every key here was put in its slot by its own insertion. Key 1's is first in `history`.
+pub spec fn Slots.holds_only(self, history: [Insertion]) -> Bool {
+  every slot, key in @keys {
+    key == vacant or (key <= history.size and history[key - 1].slot == slot)
+  }
+}
+
+pub spec fn Slots.key_count(self) -> Int { @keys.count(key => key != vacant) }
+
 pub fn Slots.new(size: Size) -> Slots {
   claim result.size() == size
   claim every slot: Int { not result.is_taken(slot) }
+  claim result.holds_only([]) and result.key_count() == 0
 
   Slots {
     keys: List.filled(size, vacant),

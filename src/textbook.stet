@@ -2,7 +2,7 @@
 // claims use this, so it's written to be obvious, and it shares no code with the tables but the
 // hash functions.
 import ./divisors { are_coprime }
-import ./hashing { Hasher }
+import ./hashing { Hasher, draw_count }
 import ./layout { Area, Layout }
 import ./slots { Key }
 
@@ -13,10 +13,10 @@ pub spec fn classic_sequence(home: Int, step: Int, size: Int) -> [Int] {
 
 // The first of the key's choices, from `draw` on, that shares no factor with the table's size.
 pub spec fn double_step(hasher: Hasher, key: Key, size: Int, draw: Int) -> Int {
-  decreases (1 << 32) - draw
+  decreases draw_count - draw
   claim result >= 1 and are_coprime(result, size)
 
-  if draw >= 1 << 32 { return 1 }  // There are no more hash functions, and the real code panics.
+  if draw >= draw_count { return 1 }  // There are no more hash functions, and the real code panics.
   step = 1 + hasher.choice(key, draw, size)
   if are_coprime(step, size) { step } else { double_step(hasher, key, size, draw + 1) }
 }
