@@ -91,6 +91,7 @@ pub inline fn Funnel.level_bucket(self, key: Key, level: Size) -> Bucket {
   require level < @layout.levels.size
   claim never panics
   claim range_list(result.start, result.end) == textbook.slots_in(@layout, @hasher, key, level)
+  claim result.index == textbook.bucket_in(@layout, @hasher, key, level)
 
   @choose_bucket(@layout.levels[level], key, draw: level)
 }

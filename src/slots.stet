@@ -40,7 +40,8 @@ pub type Slots { keys: List<u32>, taken: Bits, full_words: Bits }
 // Whether the slot exists and holds a key.
 pub spec fn Slots.is_taken(self, slot: Int) -> Bool { @content(slot) != vacant }
 
-spec fn Slots.content(self, slot: Int) -> u32 {
+// The key in the slot, or 0 if there is none.
+pub spec fn Slots.content(self, slot: Int) -> u32 {
   if 0 <= slot < @keys.size { @keys[slot] } else { vacant }
 }
 

@@ -49,6 +49,12 @@ pub spec fn slots_in(layout: Layout, hasher: Hasher, key: Key, area: Int) -> [In
   }
 }
 
+// The position of the key's bucket in a level. The overflow areas have no one bucket.
+pub spec fn bucket_in(layout: Layout, hasher: Hasher, key: Key, area: Int) -> Int? {
+  level = try layout.levels.get(area)
+  hasher.choice(key, area, level.buckets)
+}
+
 pub spec fn bucket_start(area: Area, hasher: Hasher, key: Key, draw: Int) -> Int {
   area.start + hasher.choice(key, draw, area.buckets) * area.bucket_size
 }
