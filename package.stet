@@ -3,3 +3,6 @@ stet 55 sha384:26ddffcae810c9e652173bd82c143449b901fbec22662ef3d37be99e9c436ea6b
 // The program reaches no file, host or other program.
 limits src/main.stet
   may run nothing
+
+  // The options alone decide the report, so the code that makes it only computes.
+  only src/main may use ports

@@ -20,7 +20,9 @@ Options is cli.Cli {
   slots as "-n --slots", empty as "-e --empty FRACTION", seed as "-s --seed", keys as "-k --key N"
 }
 
-fn main() -> u8 {
+// This list has no clock and no random numbers, since the same options have to give the same
+// report.
+fn main() -> u8 uses settings, Console, Exit.quit, Log, Stdout.write_unbuffered {
   options = cli.read<Options>("tablelab") catch e { return cli.report(e) }
   experiment = Experiment { slots: options.slots, empty: options.empty, seed: options.seed }
   last_key = experiment.key_count()
