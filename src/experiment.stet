@@ -12,5 +12,9 @@ pub data Experiment { slots: SlotCount, empty: Fraction, seed: u64 }
 pub fn Experiment.key_count(self) -> Int {
   claim 1 <= result <= @slots
 
+  // The slots that are left over are the fraction that was asked for, rounded down.
+  spec spare = @slots - result
+  claim spare * @empty.denominator <= @slots * @empty.numerator < (spare + 1) * @empty.denominator
+
   @slots - @empty.share_of(@slots)
 }

@@ -11,6 +11,7 @@ pub type Funnel {
   pub readonly hasher: Hasher,
   pub readonly slots: Slots,
 }
+  claim @slots.size() == @layout.two_choice_area.end()
 
 // The slots in `start..end`, and their bucket's position in its area.
 pub data Bucket { index: Size, start: Size, end: Size }

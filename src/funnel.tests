@@ -78,3 +78,28 @@ test "no key fails at the load that the funnel was laid out for" {
   var table = Funnel(Layout(50_000, Fraction { numerator: 1, denominator: one_in }), Hasher(1))
   for number in 1..=50_000 - 50_000 / one_in { expect table.insert(Key(number)).slot is not none }
 }
+
+// This doesn't follow the order of the probes, as the plain version does, but what that order is
+// for.
+test "in the two-choice area, a key takes the emptier bucket, and fails only if both are full" {
+  (layout, hasher) = (Layout(3000, Fraction { numerator: 1, denominator: 8 }), Hasher(1))
+  (area, draw) = (layout.two_choice_area, layout.levels.size + layout.random_tries)
+  var table = Funnel(layout, hasher), loads = List.filled(area.buckets, 0), second_choices = 0
+  for number in 1..=3000 {
+    key = Key(number)
+    first = hasher.choose(key, draw, area.buckets)
+    second = hasher.choose(key, draw + 1, area.buckets)
+    slot = table.insert(key).slot else {
+      expect loads[first] == area.bucket_size and loads[second] == area.bucket_size
+      continue
+    }
+
+    if slot < area.start { continue }
+    emptier = if loads[second] < loads[first] { second } else { first }
+    expect slot == area.start + emptier * area.bucket_size + loads[emptier]
+    loads[emptier] += 1
+    if emptier != first { second_choices += 1 }
+  }
+
+  expect second_choices > 0
+}

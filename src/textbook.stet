@@ -1,6 +1,6 @@
 // Lists the slots that each method's textbook version would have a key look at, in order. Only
 // claims use this, so it's written to be obvious, and it shares no code with the tables but the
-// hash functions.
+// hash functions and the funnel's layout.
 import ./divisors { are_coprime }
 import ./hashing { Hasher, draw_count }
 import ./layout { Area, Layout }
