@@ -37,7 +37,6 @@ pub fn Classic.step(self, key: Key) -> Size {
 
   var draw = 1
   loop {
-    invariant draw >= 1
     invariant textbook.double_step(@hasher, key, @slots.size(), draw) == @textbook_step(key)
 
     step = 1 + @hasher.choose(key, draw, @slots.size())

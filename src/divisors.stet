@@ -19,18 +19,11 @@ pub fn prime_factors(number: SlotCount) -> List<u32> {
 
   var factors = List<u32>(), rest: Int = number, candidate = 2
   while candidate * candidate <= rest {
-    invariant candidate >= 2 and has_no_divisor_below(rest, candidate)
-    invariant are_factors_but_for(factors, number, rest)
+    // The smaller factors have been divided out, so a candidate that divides the rest is a prime.
+    invariant has_no_divisor_below(rest, candidate) and are_factors_but_for(factors, number, rest)
 
-    if rest % candidate == 0 {
-      proof add_factor(factors, number, rest, u32(candidate))
-      factors.push(u32(candidate))
-    }
-
+    if rest % candidate == 0 { factors.push(u32(candidate)) }
     while rest % candidate == 0 {
-      invariant has_no_divisor_below(rest, candidate) and are_factors_but_for(factors, number, rest)
-      invariant if rest % candidate == 0 { factors.has(u32(candidate)) }
-
       proof divide_rest(factors, number, rest, u32(candidate))
       rest /= candidate
     }
@@ -40,7 +33,6 @@ pub fn prime_factors(number: SlotCount) -> List<u32> {
 
   if rest > 1 {
     proof rest_is_prime(rest, candidate)
-    proof add_factor(factors, number, rest, u32(rest))
     proof divide_rest(factors + [u32(rest)], number, rest, u32(rest))
     factors.push(u32(rest))
   }

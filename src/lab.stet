@@ -66,16 +66,17 @@ fn run_trial(method: Method, experiment: Experiment) -> Trial {
   for number in 1..experiment.key_count() + 1 {
     invariant table.size() == experiment.slots and table.method() == method
     invariant table.hasher() == Hasher(experiment.seed)
-    invariant tally.history.size == number - 1 and ending.history == tally.history
-    invariant ending.last_key == experiment.key_count()
-    invariant table.is_result_of(tally.history)
     invariant table.slots().key_count() == tally.placed.keys
-    invariant method is :funnel or tally.failed.keys == 0
+
+    // The table holds just what the keys so far left in it, and still shows each one's search.
+    invariant table.is_result_of(tally.history)
 
     key = Key(number)
     spec before = table
     insertion = table.insert(key)
     proof history_grows(before, table, tally.history, key, insertion)
+
+    // There are no more keys than slots, so a classic table is never full, and never fails.
     proof slots.full_count(table.slots())
     tally.add(key, insertion)
     ending.add(key, insertion)

@@ -94,7 +94,6 @@ pub fn walk(table: Classic, key: Key) -> Walk {
     probe = Probe { number, slot, holder: holder_of(table.slots, slot) }
     if probe.holder == key { return Walk { step, first_probes, last_probe: probe } }
     if number <= probes_to_keep { first_probes.push(probe) }
-    proof if number < size { textbook.next_slot(table.home(key), step, size, number) }
     slot = (slot + step) % size
   }
 

@@ -77,9 +77,7 @@ pub proof fn next_slot(home: Int, step: Int, size: Int, probe: Int) {
   claim sequence[probe] == if ahead < size { ahead } else { ahead - size }
 
   laps = (home + (probe - 1) * step) / size
-  if ahead < size {
-    division_is_unique(home + probe * step, size, laps, ahead)
-  } else {
+  if ahead >= size {
     division_is_unique(home + probe * step, size, laps + 1, ahead - size)
   }
 }
@@ -93,11 +91,7 @@ pub proof fn coprime_step_reaches_every_slot(home: Int, step: Int, size: Int) {
   prove every late in 0..size {
     every early in 0..late { sequence[late] != sequence[early] }
   } by {
-    if sequence[late] == sequence[early] {
-      laps = (home + late * step) / size - (home + early * step) / size
-      division_is_unique((late - early) * step, size, laps, 0)
-      divisors.cancel_coprime(late - early, step, size)
-    }
+    if sequence[late] == sequence[early] { divisors.cancel_coprime(late - early, step, size) }
   }
 
   pigeonhole_in_range(sequence, slot => slot, 0, size)

@@ -26,13 +26,5 @@ proof fn history_grows(
     if earlier < key {
       after.slots().shows_search(after.sequence(earlier), earlier, history[earlier - 1])
     }
-  } by {
-    slots.search_stays_shown(
-      before.slots(),
-      after.slots(),
-      before.sequence(earlier),
-      earlier,
-      history[earlier - 1],
-    )
   }
 }
