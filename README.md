@@ -45,26 +45,45 @@ need a little over 12 bytes of memory for each slot.
 
 ## What's proved
 
-These hold for every run that finishes:
+These hold for every run that finishes, and are about the numbers before they're printed. "The
+textbook" is src/textbook.stet, which lists the slots that each method has a key look at.
 
-- Every method has exactly the slots that you asked for. The funnel's areas cover them with no gap
-  or overlap, and no level is larger than the one above it.
-- A funnel key goes past a level only if its bucket there is full. If it stops at a level, it takes
-  the first empty slot of its own bucket.
-- An insertion puts its key in one empty slot, or fails and changes nothing. No key is ever moved or
-  overwritten.
-- Linear probing finds the slot, and counts the probes, that a search of one slot at a time would.
-- For each method, the placed and failed insertions add up to the number of keys. The histogram's
-  counts add up to the placed ones, and a failure changes neither it, the placed keys' total cost
-  nor the most expensive of them.
+- **The comparison is fair.** Each method is run once, with exactly the slots that you asked for, the
+  same hash functions, and the keys 1, 2, 3 and so on, in that order. The slots to spare are the
+  fraction that you asked for, rounded down. The funnel's areas cover its slots with no gap or
+  overlap, and no level is larger than the one above it.
+- **A funnel key goes past a level only if its bucket there is full.** If it stops at a level, it
+  takes the first empty slot of its own bucket.
+- **No key is ever moved or overwritten.** An insertion puts its key in one empty slot, or fails and
+  changes nothing. The finished table holds the keys that were counted as placed, once each, and no
+  others.
+- **Probe counts are the textbook's.** In all three methods, a key takes the first empty slot on the
+  textbook's list, and its count is that slot's position. It fails only if every slot on its list is
+  taken, and then they're all counted.
+- **Linear probing and double hashing never fail a key.** Their lists reach every slot, whatever the
+  table's size.
+- **Every key is counted once, as placed or as failed.** The totals behind every mean, including
+  those for the last insertions, cover just the placed keys. So do the histogram, where each is in
+  the bin whose range has its cost, and the most expensive key. The failures have a total of their
+  own, and the ones that are named are the first three. The last ten keys have their own costs.
+- **A route is the one that the key took.** It's found by looking the key up in the finished table,
+  and it has the insertion's slots, in order, its probe count and its outcome. A funnel's route has
+  the right areas and buckets. A classic one keeps its step, its last probe, and up to five of its
+  first probes, with the earlier keys that they found.
+
+The compiler also checks that the program uses no clock and no random numbers.
 
 ## What's only tested
 
-- That the methods get the very same keys, and that the same options give the same report.
-- Double hashing, the funnel's overflow and the funnel's probe counts, against plain versions that
-  look at one slot at a time. The classic methods' means are also compared with theory.
-- The hash functions, and that the funnel's sizes follow the paper's formulas (see NOTES.md).
-- Routes, which come from looking the key up in the finished table. Each one is also checked, as
-  it's made, never to pass an empty slot.
-- The choice of a histogram's bin, the figures for the last insertions, and all of the printing.
-- That the program doesn't panic.
+- The hash functions, and that the funnel's sizes follow the paper's formulas (see NOTES.md). The
+  proofs take both as they are, so they'd hold for a bad hash too. The classic methods' means are
+  compared with theory.
+- That the order of the two-choice area's slots puts a key in the emptier bucket.
+- Reading the options, refusing a key that wasn't inserted, and that the last insertions are
+  averaged over 10, 100, 1,000 keys and so on.
+- All of the printing, including the rounding of means and the count of each level's keys. Every
+  line is compared with a plain version of the lab (src/plain_report.tests) on tables of up to 1,000
+  slots, and two whole reports are compared byte for byte. test/run.sh checks that large ones add up.
+- That the same options give the same report.
+- That the program finishes and doesn't panic. As a route is found, it's checked never to pass an
+  empty slot.
