@@ -12,6 +12,12 @@ test "a layout that was worked out by hand" {
   expect layout.two_choice_area == Area { start: 984, buckets: 2, bucket_size: 8 }
 }
 
+// With 14 slots to spare, the paper's overflow has 7 to 10, and 81 buckets of 13 leave exactly 7.
+test "an overflow that's exactly half of the spare slots is large enough" {
+  layout = Layout(1060, Fraction { numerator: 14, denominator: 1060 })
+  expect layout.random_area.start == 81 * 13
+}
+
 test "a large table has the paper's numbers" {
   power = each(3..=10)
   slots = 1 << 31
