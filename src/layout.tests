@@ -1,3 +1,5 @@
+import big { Nat }
+
 fn one_in(denominator: Int) -> Fraction { Fraction { numerator: 1, denominator } }
 
 // For δ = 1/16, a bucket has 2 × 4 slots, and at least 1000 / 32 slots are kept for the overflow.
@@ -27,6 +29,46 @@ test "a large table has the paper's numbers" {
 
   overflow = slots - layout.random_area.start
   expect (slots >> power) / 2 <= overflow <= (slots >> power) * 3 / 4
+}
+
+// The paper's overflow has from a half to three quarters of the δn spare slots. The levels hold
+// whole buckets, so it may have to be larger, but then it's as small as they allow.
+fn check_overflow(slots: SlotCount, empty: Fraction) {
+  layout = Layout(slots, empty)
+  (overflow, bucket_size) = (slots - layout.random_area.start, layout.levels[0].bucket_size)
+  (spare, scale) = (i128(slots) * empty.numerator, i128(empty.denominator))
+  expect 2 * overflow * scale >= spare
+  expect 4 * overflow * scale <= 3 * spare or 2 * (overflow - bucket_size) * scale < spare
+}
+
+test "the overflow is the paper's size at, just under and just over any number of spare slots" {
+  (scale, nudge) = (1_000_000_000_000_000, each(0, -1, 1))
+  for slots in 24..=600 {
+    for spare in 2..slots / 8 {
+      check_overflow(slots, Fraction {
+        numerator: spare * scale + nudge,
+        denominator: slots * scale,
+      })
+    }
+  }
+}
+
+// The paper has ⌈2 log(1/δ)⌉ slots in a bucket and ⌈4 log(1/δ)⌉ + 10 levels, so they can only step
+// up as δ falls below 2^(-quarters / 4). This table is large enough to have all of those levels.
+test "the buckets and the levels grow at exactly the paper's fractions" {
+  (quarters, is_below) = (each(12..=48), each(false, true))
+  numerator = numerator_below(quarters) + if is_below { 0 } else { 1 }
+  layout = Layout(experiment.max_slots, Fraction { numerator, denominator: 1 << 62 })
+  rounded_up = if is_below { quarters + 1 } else { quarters }
+  expect layout.levels.size == rounded_up + 10
+  expect layout.levels[0].bucket_size == rounded_up.ceil_div(2)
+}
+
+// The largest numerator over 2^62 that makes less than 2^(-quarters / 4).
+fn numerator_below(quarters: Size) -> Int {
+  one = Nat.from_u64(1)
+  fourth_power = one.shl(4 * 62 - quarters).checked_sub(one) else panic("a power is at least 1")
+  fourth_power.sqrt().sqrt().to_integer().to_int() else panic("it's less than 2^62")
 }
 
 test "more than an eighth empty is laid out as an eighth, and none as one slot" {
