@@ -25,6 +25,10 @@ pub fn Fraction.share_of(self, whole: Size) -> Size {
   whole.mul_div(@numerator, @denominator, :floor) else panic("a share is at most the whole")
 }
 
+pub fn Fraction.share_rounded_up(self, whole: Size) -> Size {
+  whole.mul_div(@numerator, @denominator, :ceiling) else panic("a share is at most the whole")
+}
+
 fn read_ratio(text: Str) -> (Int, Int)? {
   if text.cut('/') is (above, some(below)) {
     return (try above.parse_digits(10), try below.parse_digits(10))

@@ -1,7 +1,9 @@
 // Divides a table's slots into the funnel's levels and the two overflow areas below them. The
 // formulas are from section 3 of Farach-Colton, Krapivin and Kuszmaul's "Optimal Bounds for Open
 // Addressing Without Reordering", in which n is the number of slots and δ is the fraction left
-// empty.
+// empty. They're worked out in integers, since a float that's a hair too large would be rounded up
+// by a whole slot, bucket or level.
+import big { Integer }
 import ./experiment { SlotCount }
 import ./fraction { Fraction }
 
@@ -42,13 +44,11 @@ spec fn end_of(levels: [Area]) -> Int { levels.last()?.end() else 0 }
 pub fn Layout.new(slots: SlotCount, empty: Fraction) -> Layout {
   claim result.two_choice_area.end() == slots
 
-  // The paper assumes that δ is at most 1/8, and its formulas have no answer for 0, so less than
-  // one slot counts as one.
-  one_in = (F64(empty.denominator) / F64(empty.numerator)).clamp(8.0, F64(max(slots, 8)))
-  bucket_size = round_up(2.0 * one_in.log2())
-  max_levels = round_up(4.0 * one_in.log2() + 10.0)
-  min_overflow = round_up(F64(slots) / one_in / 2.0)
-  random_tries = round_up(F64(max(slots, 4)).log2().log2())
+  delta = delta_for(slots, empty)
+  bucket_size = log_of_inverse(delta, times: 2)
+  max_levels: Count = log_of_inverse(delta, times: 4) + 10
+  min_overflow = delta.share_rounded_up(slots).ceil_div(2)
+  random_tries = ceil_log2(ceil_log2(max(slots, 4)))
 
   levels = shrinking_levels((slots - min_overflow) / bucket_size, bucket_size, max_levels)
   overflow_start = levels.last()?.end() else 0
@@ -98,7 +98,23 @@ fn overflow_areas(start: Size, end: Size, random_tries: Size) -> (Area, Area) {
   )
 }
 
-fn round_up(number: F64) -> SlotCount {
-  number.ceil().to_int(1, experiment.max_slots)
-    else panic("the formulas give small, positive numbers")
+// The paper assumes that δ is at most 1/8, and its formulas have no answer for 0, so less than one
+// slot counts as one.
+fn delta_for(slots: SlotCount, empty: Fraction) -> Fraction {
+  if empty.share_of(8) > 0 { return Fraction { numerator: 1, denominator: 8 } }
+  if empty.share_of(slots) == 0 { return Fraction { numerator: 1, denominator: max(slots, 8) } }
+  empty
 }
+
+// Returns ⌈times × log(1/δ)⌉, which is how often δ^times has to be doubled to reach 1.
+fn log_of_inverse(delta: Fraction, times: Size) -> Size {
+  require delta.numerator > 0
+
+  above = Integer.from_int(delta.numerator).pow(times)
+  below = Integer.from_int(delta.denominator).pow(times)
+  var doublings = 0
+  while above.shl(doublings).compare(below) < 0 { doublings += 1 }
+  doublings
+}
+
+fn ceil_log2(number: Size) -> Size { (number - 1).bit_width() }
