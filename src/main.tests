@@ -24,6 +24,14 @@ test "a bad option is refused, with the reason" with scenarios {
   })
 }
 
+// These are what Python prints for 1/3000, and what bc prints for 1/1000.
+test "a fraction with too many digits is refused for that reason" with scenarios {
+  with_tool(() => {
+    result = run_command("--empty {each("0.0003333333333333333", ".00100000000000000000")}")
+    expect result.exit_code == 2 and result.stderr.contains("digits")
+  })
+}
+
 test "failed insertions have a section of their own" with scenarios {
   with_tool(() => {
     expect run_command("--slots 200 --empty 1/8").stdout.contains("FAILED INSERTIONS\nNone.\n")
