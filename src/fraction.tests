@@ -28,6 +28,20 @@ test "more digits than an integer holds are refused" {
   expect Fraction.read(each("0.0000000000000000001", "0.00000000000000001%")) is none
 }
 
+// The limit on digits that a refusal gives, if it gives one.
+fn stated_limit() -> Int? {
+  (before, some(_)) = Fraction.misfit.cut_text(" digits") else return none
+  (try before.words().last()).to_int()
+}
+
+test "a fraction that does all that a refusal asks is accepted" {
+  count = each(2..=(stated_limit() else 40))
+  digits = each("1", "9").repeat(count)
+  (first, rest) = (digits[..1], digits[1..])
+  text = each(".{digits}", "0.{rest}", ".{digits}%", "{first}.{rest}%", "{rest}/{digits}")
+  expect Fraction.read(text) is not none
+}
+
 test "a fraction reads back as it's printed" (fraction: Fraction) {
   expect Fraction.read("{fraction}") == fraction
 }
