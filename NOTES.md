@@ -23,6 +23,8 @@
 
 ## Other rules
 - The number of slots left empty is rounded down, so there's always at least one key.
+- A fraction is read exactly, or else refused. One with over 16 digits in a number is still accepted
+  if its numerator and denominator are below 2^63.
 - The funnel is laid out for a fraction of at most 1/8, as the paper assumes, and of at least one
   slot. The number of keys still follows the fraction that was asked for.
 - A small table has fewer levels than the paper's formula gives, since its buckets run out. A tiny

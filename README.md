@@ -29,7 +29,7 @@ That fills a million slots until a thousandth of them are left. Here's part of w
 | Option | What it sets | Default |
 |-|-|-|
 | `-n`, `--slots N` | The size of each table, up to 4294967295, since keys have 32 bits | 1000000 |
-| `-e`, `--empty FRACTION` | How much is left empty, written like `1/1000`, `0.001` or `0.1%` | 1/1000 |
+| `-e`, `--empty FRACTION` | How much is left empty, written like `1/1000`, `0.001` or `0.1%`, with up to 16 digits in a number | 1/1000 |
 | `-s`, `--seed N` | The hash functions. The same options always give the same report | 1 |
 | `-k`, `--key N` | A key whose routes to show. The keys are 1, 2, 3 and so on. It can be repeated | |
 

@@ -9,7 +9,8 @@ pub Fraction is Shown {
 }
 
 pub Fraction is FromText {
-  misfit = "must be at least 0 and less than 1, written like 1/1000, 0.001 or 0.1%"
+  // An Int holds 18 decimal places, and a percent sign takes two of them.
+  misfit = "must be at least 0 and less than 1, written like 1/1000, 0.001 or 0.1%, with up to 16 digits in a number"
 
   fn read(text: Str) -> Fraction? {
     (numerator, denominator) = try read_ratio(text)

@@ -17,8 +17,9 @@ fn refusal(reason: Str) -> CommandResult {
 
 test "a bad option is refused, with the reason" with scenarios {
   with_tool(() => {
-    expect run_command("--empty 1")
-      == refusal("--empty must be at least 0 and less than 1, written like 1/1000, 0.001 or 0.1%")
+    expect run_command("--empty 1") == refusal(
+      "--empty must be at least 0 and less than 1, written like 1/1000, 0.001 or 0.1%, with up to 16 digits in a number"
+    )
     expect run_command("--slots 0") == refusal("--slots must be 1 to 4294967295")
     expect run_command("--slots 4294967296") == run_command("--slots 0")
   })
