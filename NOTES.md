@@ -4,9 +4,18 @@
 - **Which funnel?** SPEC.md speaks only of small buckets in shrinking levels. This is the whole
   construction of Farach-Colton, Krapivin and Kuszmaul ("Optimal Bounds for Open Addressing Without
   Reordering", 2025), with its constants, so a small overflow area lies below the last level.
+  Nobody has yet checked those constants against a copy of the paper.
+- **May the funnel fail a key while there's room to spare?** It does when few slots are spare. The
+  levels hold whole buckets, and what's left goes to the overflow, which can then be larger than the
+  paper allows. `--slots 100 --empty 5%` has 10 slots there in place of 3, and fails a key with about
+  one seed in nine, including the default. A table of 6 slots or fewer is all overflow, and can fail
+  when it's half empty. A short last bucket would make this rarer, but the paper has none.
+- **Should `--slots` be limited by the machine's memory?** It isn't. The largest size needs over 50
+  GB. If the system refuses the memory, the exit code is 102, but it may also grant it and kill the
+  program later, with no report. A lower limit would turn away runs that fit on a larger machine.
 - **Where do the keys come from?** They're the numbers 1, 2, 3 and so on, inserted in that order and
   scattered by a seeded hash. Students can't supply keys of their own.
-- **May the fraction left empty be 0?** Yes. The funnel then sometimes fails a key or two, which is
+- **May the fraction left empty be 0?** Yes. The funnel then often fails a few keys, which is
   worth seeing. A failed key isn't tried again, and the exit code is still 0.
 
 ## Rules that must always hold
@@ -32,4 +41,5 @@
 - Double hashing only uses steps that share no factor with the table's size, so any size works.
 - A slot that a key looks at twice, as it may in the overflow, counts as two probes.
 - A key outside the ones inserted is refused before any work is done, with exit code 2, like any
-  other bad option. Output that can't be written gives exit code 1.
+  other bad option. A report that can't be written gives exit code 1, and `--help` that can't gives
+  101.

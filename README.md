@@ -45,8 +45,9 @@ need a little over 12 bytes of memory for each slot.
 
 ## What's proved
 
-These hold for every run that finishes, and are about the numbers before they're printed. "The
-textbook" is src/textbook.stet, which lists the slots that each method has a key look at.
+These hold for every run that finishes. They start from the options once they've been read, and are
+about the numbers before they're printed. "The textbook" is src/textbook.stet, which lists the slots
+that each method has a key look at.
 
 - **The comparison is fair.** Each method is run once, with exactly the slots that you asked for, the
   same hash functions, and the keys 1, 2, 3 and so on, in that order. The slots to spare are the
@@ -62,22 +63,23 @@ textbook" is src/textbook.stet, which lists the slots that each method has a key
   taken, and then they're all counted.
 - **Linear probing and double hashing never fail a key.** Their lists reach every slot, whatever the
   table's size.
-- **Every key is counted once, as placed or as failed.** The totals behind every mean, including
-  those for the last insertions, cover just the placed keys. So do the histogram, where each is in
-  the bin whose range has its cost, and the most expensive key. The failures have a total of their
-  own, and the ones that are named are the first three. The last ten keys have their own costs.
-- **A route is the one that the key took.** It's found by looking the key up in the finished table,
-  and it has the insertion's slots, in order, its probe count and its outcome. A funnel's route has
-  the right areas and buckets. A classic one keeps its step, its last probe, and up to five of its
-  first probes, with the earlier keys that they found.
+- **Every key is counted once, as placed or as failed.** Only placed keys count toward a mean, a
+  histogram or the most expensive key, and each is in the histogram's row for its cost. Failures have
+  a total of their own, and the first three are named. Each of the last ten keys is listed with what
+  it cost.
+- **A route is the one that the key took,** with the same probe count and outcome. A funnel's route
+  has every slot that the key looked at, in order, in the right areas and buckets. A classic route
+  has the key's step, its last probe, and up to five of its first probes, with the keys that they
+  found.
 
 The compiler also checks that the program uses no clock and no random numbers.
 
 ## What's only tested
 
-- The hash functions, and that the funnel's sizes follow the paper's formulas (see NOTES.md). The
-  proofs take both as they are, so they'd hold for a bad hash too. The classic methods' means are
-  compared with theory.
+- The hash functions, and that the funnel's sizes follow the paper's formulas for the fraction that
+  you asked for (see NOTES.md). The proofs take both as they are, so they'd hold for a bad hash too,
+  or for a funnel that had no levels and failed many keys. The classic methods' means are compared
+  with theory, and the funnel's sizes are tested on each side of where their formulas round.
 - That the order of the two-choice area's slots puts a key in the emptier bucket.
 - Reading the options, refusing a key that wasn't inserted, and that the last insertions are
   averaged over 10, 100, 1,000 keys and so on.
