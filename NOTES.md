@@ -1,22 +1,7 @@
 # Notes
 
 ## Open questions about the spec
-- **Which funnel?** SPEC.md speaks only of small buckets in shrinking levels. This is the whole
-  construction of Farach-Colton, Krapivin and Kuszmaul ("Optimal Bounds for Open Addressing Without
-  Reordering", 2025), with its constants, so a small overflow area lies below the last level.
-  Nobody has yet checked those constants against a copy of the paper.
-- **May the funnel fail a key while there's room to spare?** It does when few slots are spare. The
-  levels hold whole buckets, and what's left goes to the overflow, which can then be larger than the
-  paper allows. `--slots 100 --empty 5%` has 10 slots there in place of 3, and fails a key with about
-  one seed in nine, including the default. A table of 6 slots or fewer is all overflow, and can fail
-  when it's half empty. A short last bucket would make this rarer, but the paper has none.
-- **Should `--slots` be limited by the machine's memory?** It isn't. The largest size needs over 50
-  GB. If the system refuses the memory, the exit code is 102, but it may also grant it and kill the
-  program later, with no report. A lower limit would turn away runs that fit on a larger machine.
-- **Where do the keys come from?** They're the numbers 1, 2, 3 and so on, inserted in that order and
-  scattered by a seeded hash. Students can't supply keys of their own.
-- **May the fraction left empty be 0?** Yes. The funnel then often fails a few keys, which is
-  worth seeing. A failed key isn't tried again, and the exit code is still 0.
+None. The owner has decided the five that were here, and they're marked "Decided" below.
 
 ## Rules that must always hold
 1. The comparison is fair: every method gets the same keys, in the same order, and exactly the number
@@ -29,8 +14,23 @@
    the program takes.
 6. The route that I'm shown is the one that the key really took.
 7. The same options always print the same report.
+8. Every run in a sweep is exactly the run that the same slots, fraction and seed give alone, and is
+   counted once.
+9. A method never wins a run in which it failed a key, and failed keys never enter a measured mean.
+10. A sweep holds only one run's tables at a time.
 
 ## Other rules
+- **Decided: the funnel is the paper's whole construction,** with a small overflow area below the last
+  level. The paper is Farach-Colton, Krapivin and Kuszmaul's "Optimal Bounds for Open Addressing
+  Without Reordering" (2025). Nobody has yet checked the constants against a copy of it.
+- **Decided: levels hold whole buckets, though a small table may then fail keys with room to spare.**
+  What's left goes to the overflow, which can be larger than the paper allows. `--slots 100 --empty
+  5%` fails a key with about one seed in nine, and a table of 6 slots or fewer is all overflow.
+- **Decided: `--slots` isn't limited by memory.** The largest size needs over 50 GB. If the system
+  refuses the memory, the exit code is 102, but it may also grant it and kill the program later.
+- **Decided: the keys are 1, 2, 3 and so on,** inserted in that order and scattered by a seeded hash.
+- **Decided: `--empty 0` is allowed.** The funnel then often fails a few keys. A failed key isn't tried
+  again, and the exit code is still 0.
 - The number of slots left empty is rounded down, so there's always at least one key.
 - A fraction is read exactly, or else refused. One with over 16 digits in a number is still accepted
   if its numerator and denominator are below 2^63.
@@ -43,3 +43,17 @@
 - A key outside the ones inserted is refused before any work is done, with exit code 2, like any
   other bad option. A report that can't be written gives exit code 1, and `--help` that can't gives
   101.
+- A sweep refuses, with exit code 2 and the option's name: a bad or blank fraction, which includes
+  one with a space beside it; `--empty` or `--key`; and `--runs` that would pass the largest seed,
+  even if it's the default 10. `--runs`, `--last` and `--csv` are refused without `--sweep`.
+- A sweep's means pool the placed keys of all its runs, and round half up to one decimal. A mean of no
+  keys is `-`, or blank in the CSV. The best and worst runs are among those that placed a last key.
+- The theory is the mean, over the last keys, of (1 + 1/d²)/2 for linear probing and 1/d for double
+  hashing, where d is the fraction that's empty as the key arrives. It's `-` for the funnel, and if
+  it's more than the number of slots. At a boundary it may go either way.
+- Of the methods that failed no key in a run, the one with the lowest last-key mean wins it, compared
+  before rounding. If two share the lowest, nobody wins. "Most wins" is `tie` unless one method has
+  more than each of the others.
+- If keys in a sweep tie for the most probes, the lowest seed is shown, and then the lowest key.
+- A sweep prints each fraction's results as soon as it has them, and stops at the first that can't be
+  written, with exit code 1.
