@@ -1,5 +1,5 @@
 // Keeps what the last insertions cost: the very last one by one, and the last 10, 100, 1,000 and so
-// on as totals.
+// on as totals. There's one more total, for a number of keys that the caller chooses.
 import ./slots { Insertion, Key }
 import ./tally { Total, placed_in }
 
@@ -11,6 +11,7 @@ pub data Stretch { length: Size, placed: Total = Total {} }
 pub type Ending {
   pub readonly last_key: Size,
   pub readonly stretches: List<Stretch>,  // longest first
+  pub readonly chosen: Stretch,           // has all the keys, if there are fewer than its length
   pub readonly insertions: List<(Key, Insertion)> = [],
   pub readonly history: ProofOnly<List<Insertion>> = proof_only([]),  // key 1's comes first
 }
@@ -20,6 +21,7 @@ pub type Ending {
     stretch.length < @last_key
       and stretch.placed.is_total_of(placed_in(last_of(@history, @last_key, stretch.length)))
   }
+  claim @chosen.placed.is_total_of(placed_in(last_of(@history, @last_key, @chosen.length)))
   claim @insertions.size == last_of(@history, @last_key, keys_to_list).size
   claim every index, (key, insertion) in @insertions {
     key == @history.size - @insertions.size + index + 1 and insertion == @history[key - 1]
@@ -36,7 +38,7 @@ spec fn are_longest_first(stretches: [Stretch]) -> Bool {
   }
 }
 
-pub fn Ending.new(last_key: Size) -> Ending {
+pub fn Ending.new(last_key: Size, chosen_length: Size = 0) -> Ending {
   claim result.last_key == last_key and result.history == []
 
   var stretches = List<Stretch>(), length = keys_to_list
@@ -45,7 +47,7 @@ pub fn Ending.new(last_key: Size) -> Ending {
     length *= 10
   }
 
-  Ending { last_key, stretches }
+  Ending { last_key, stretches, chosen: Stretch { length: chosen_length } }
 }
 
 pub inline fn Ending.add(edit self, key: Key, insertion: Insertion) {
@@ -57,6 +59,7 @@ pub inline fn Ending.add(edit self, key: Key, insertion: Insertion) {
   if keys_to_come < keys_to_list { @insertions.push((key, insertion)) }
   if insertion.slot is none { return }
 
+  if keys_to_come < @chosen.length { @chosen.placed.add(insertion.probes) }
   for edit stretch in @stretches {
     if keys_to_come >= stretch.length { break }
     stretch.placed.add(insertion.probes)

@@ -1,6 +1,6 @@
 // Each key costs as many probes as its number.
-fn ending_of(last_key: Size, failing: [Int]) -> Ending {
-  var ending = Ending(last_key)
+fn ending_of(last_key: Size, failing: [Int], chosen_length: Size = 0) -> Ending {
+  var ending = Ending(last_key, chosen_length)
   for number in 1..=last_key {
     slot = if failing.has(number) { none } else { some(number) }
     ending.add(Key(number), Insertion { probes: number, slot })
@@ -26,4 +26,15 @@ test "a short run is listed whole, and has no stretches" {
   last_key = each(1, 10)
   ending = ending_of(last_key, failing: [])
   expect ending.insertions.size == last_key and ending.stretches.is_empty()
+}
+
+fn chosen_total(length: Size) -> Total { ending_of(5, [4], length).chosen.placed }
+
+// Key 4 is one of the last two, though it adds nothing.
+test chosen_total {
+  1             => Total { keys: 1, probes: 5 }
+  2             => Total { keys: 1, probes: 5 }
+  3             => Total { keys: 2, probes: 8 }
+  5             => Total { keys: 4, probes: 11 }
+  4_294_967_295 => Total { keys: 4, probes: 11 }
 }

@@ -52,17 +52,19 @@ pub spec fn Table.is_result_of(self, history: [Insertion]) -> Bool {
   }
 }
 
-pub fn run(experiment: Experiment) -> List<Trial> {
+// Each trial's `ending.chosen` adds up that many of its `last_keys`.
+pub fn run(experiment: Experiment, last_keys: Size = 0) -> List<Trial> {
   claim result.size == Method.all.size, every trial in result { trial.is_fair(experiment) }
   claim every index, trial in result { trial.method == Method.all[index] }
 
-  parallel.map(Method.all, method => run_trial(method, experiment))
+  parallel.map(Method.all, method => run_trial(method, experiment, last_keys))
 }
 
-fn run_trial(method: Method, experiment: Experiment) -> Trial {
+fn run_trial(method: Method, experiment: Experiment, last_keys: Size) -> Trial {
   claim result.is_fair(experiment) and result.method == method
 
-  var table = Table(method, experiment), tally = Tally(), ending = Ending(experiment.key_count())
+  var table = Table(method, experiment), tally = Tally()
+  var ending = Ending(experiment.key_count(), last_keys)
   for number in 1..experiment.key_count() + 1 {
     invariant table.size() == experiment.slots and table.method() == method
     invariant table.hasher() == Hasher(experiment.seed)
