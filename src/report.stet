@@ -4,6 +4,7 @@ import unicode
 import ./experiment { Experiment }
 import ./funnel { Funnel }
 import ./lab { Trial }
+import ./means { Mean }
 import ./route_report
 import ./slots { Insertion, Key }
 import ./tally { Total }
@@ -151,8 +152,4 @@ fn titles(corner: Str, trials: [Trial]) -> List<Text> {
 }
 
 // The mean number of probes, to one decimal place.
-fn mean(total: Total) -> Text {
-  if total.keys == 0 { return "-" }
-  tenths = (20 * total.probes + total.keys) / (2 * total.keys)
-  "{(tenths / 10).with_commas()}.{tenths % 10}"
-}
+fn mean(total: Total) -> Text { means.text(Mean.of([total])) }

@@ -1,0 +1,20 @@
+// Mean numbers of probes, which are shown to one decimal place.
+import ./tally { Total }
+
+pub data Mean { tenths: Size }
+
+// Pools the totals' keys, and rounds half up. Returns none if there are no keys.
+pub fn Mean.of(totals: [Total]) -> Mean? {
+  keys = totals.sum(total => total.keys)
+  if keys == 0 { return none }
+
+  // The probes of 10,000 of the largest tables would overflow an Int here.
+  probes = totals.sum(total => i128(total.probes))
+  Mean { tenths: Int((20 * probes + keys) / (2 * keys)) }
+}
+
+// For a report, with commas between the thousands.
+pub fn text(mean: Mean?) -> Text {
+  Mean { tenths } = mean else return "-"
+  "{(tenths / 10).with_commas()}.{tenths % 10}"
+}
