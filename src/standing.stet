@@ -1,0 +1,65 @@
+// Sums up the runs of one fraction: how each method did, and which did best.
+import ./lab { Method }
+import ./means { Mean }
+import ./sweep { Outcome, Run }
+import ./tally { Worst }
+
+// How one method did in all the runs. The means are of placed keys only.
+pub data Standing {
+  failed_keys: Size,
+  all_keys: Mean?,
+  last_keys: Mean?,
+  best_run: Mean?,
+  worst_run: Mean?,
+  wins: Size,
+  costliest: Costliest?,
+}
+
+// The placed key that took the most probes, and the seed of its run.
+pub data Costliest { seed: u64, worst: Worst }
+
+pub fn Standing.new(runs: [Run], method: Method) -> Standing {
+  // Rounding keeps means in order, so the lowest and the highest can be picked after it.
+  run_tenths = runs.filter_map(run => Mean.of([run.outcome(method).last_placed])?.tenths)
+  Standing {
+    failed_keys: runs.sum(run => run.outcome(method).failed_keys),
+    all_keys: Mean.of(runs.map(run => run.outcome(method).placed)),
+    last_keys: Mean.of(runs.map(run => run.outcome(method).last_placed)),
+    best_run: run_tenths.min().map(tenths => Mean { tenths }),
+    worst_run: run_tenths.max().map(tenths => Mean { tenths }),
+    wins: wins(runs, method),
+    costliest: costliest(runs, method),
+  }
+}
+
+// Returns none for a tie.
+pub fn most_wins(runs: [Run]) -> Method? {
+  Method.all.first_where(method => {
+    Method.all.all(other => other == method or wins(runs, other) < wins(runs, method))
+  })
+}
+
+fn wins(runs: [Run], method: Method) -> Size { runs.count(run => is_winner(run, method)) }
+
+fn is_winner(run: Run, method: Method) -> Bool {
+  Method.all.all(other => other == method or beats(run.outcome(method), run.outcome(other)))
+}
+
+// Methods that failed no key have placed the same last keys, so their probes compare as their exact
+// means do.
+fn beats(outcome: Outcome, other: Outcome) -> Bool {
+  outcome.failed_keys == 0
+    and (other.failed_keys > 0 or outcome.last_placed.probes < other.last_placed.probes)
+}
+
+// The runs are in order of seed, so a tie goes to the lowest.
+fn costliest(runs: [Run], method: Method) -> Costliest? {
+  var found: Costliest? = none
+  for run in runs {
+    worst = run.outcome(method).worst else continue
+    if found is some(earlier) and worst.probes <= earlier.worst.probes { continue }
+    found = Costliest { seed: run.seed, worst }
+  }
+
+  found
+}

@@ -1,0 +1,95 @@
+import ./tally { Total }
+
+// A trial of 200 keys, whose last 100 took these probes, and whose others took one each.
+fn clean(last_probes: Size) -> Outcome {
+  Outcome {
+    placed: Total { keys: 200, probes: 100 + last_probes },
+    last_placed: Total { keys: 100, probes: last_probes },
+    failed_keys: 0,
+    worst: Worst { key: 200, probes: 9 },
+  }
+}
+
+// The same, but one of its first 100 keys failed.
+fn failing(last_probes: Size) -> Outcome {
+  Outcome {
+    ..clean(last_probes),
+    placed: Total { keys: 199, probes: 99 + last_probes },
+    failed_keys: 1,
+  }
+}
+
+fn winners(linear: Outcome, double: Outcome, funnel: Outcome) -> List<Method> {
+  Method.all.filter(
+    method => is_winner(Run { seed: 1, outcomes: [linear, double, funnel] }, method)
+  )
+}
+
+test "the lowest mean wins, even if they all round to 5.0" {
+  expect winners(clean(501), clean(500), clean(502)) == [:double]
+}
+
+test "nobody wins if two share the lowest mean, but a shared second place doesn't matter" {
+  expect winners(clean(500), clean(900), clean(500)) == []
+  expect winners(clean(900), clean(900), clean(500)) == [:funnel]
+}
+
+test "a method that failed a key neither wins nor ties, even if that wasn't a last key" {
+  expect winners(clean(500), clean(900), failing(each(100, 500))) == [:linear]
+  expect winners(failing(100), failing(200), failing(300)) == []
+}
+
+// Each run is won by the method that's given for it, or by nobody.
+fn leader(run_winners: [Method?]) -> Method? {
+  most_wins(run_winners.map(winner => {
+    Run {
+      seed: 1,
+      outcomes: Method.all.map(method => clean(if winner == method { 100 } else { 200 })),
+    }
+  }))
+}
+
+test "one method has to have more wins than each of the others" {
+  expect leader([:linear, :funnel, :double, :funnel]) == :funnel
+  expect leader([none, none, :linear]) == :linear
+  expect leader([:linear, :funnel]) is none and leader([none]) is none
+}
+
+// The runs have the seeds 1, 2, 3 and so on.
+fn funnel_standing(outcomes: [Outcome]) -> Standing {
+  runs = List.filled_by(outcomes.size, index => {
+    Run { seed: u64(index + 1), outcomes: [clean(400), clean(600), outcomes[index]] }
+  })
+
+  Standing(runs, :funnel)
+}
+
+const no_last_key = Outcome {
+  placed: Total { keys: 100, probes: 100 },
+  last_placed: Total {},
+  failed_keys: 100,
+  worst: Worst { key: 1, probes: 1 },
+}
+
+test "a run with failures counts toward the means, unless it placed no last key" {
+  expect funnel_standing([clean(300), no_last_key, failing(200), clean(1000)]) == Standing {
+    failed_keys: 101,
+    all_keys: Mean { tenths: 27 },  // 1,899 probes for 699 keys
+    last_keys: Mean { tenths: 50 },
+    best_run: Mean { tenths: 20 },
+    worst_run: Mean { tenths: 100 },
+    wins: 1,
+    costliest: Costliest { seed: 1, worst: Worst { key: 200, probes: 9 } },
+  }
+}
+
+test "if no run placed a last key, they have no means" {
+  standing = funnel_standing([no_last_key, no_last_key])
+  expect standing.last_keys is none and standing.best_run is none and standing.worst_run is none
+}
+
+test "a tie for the most probes goes to the lowest seed, whatever the keys" {
+  worsts = [Worst { key: 5, probes: 8 }, Worst { key: 7, probes: 9 }, Worst { key: 6, probes: 9 }]
+  expect funnel_standing(worsts.map(worst => Outcome { ..clean(500), worst })).costliest
+    == Costliest { seed: 2, worst: worsts[1] }
+}
