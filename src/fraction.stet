@@ -19,6 +19,28 @@ pub Fraction is FromText {
   }
 }
 
+// A fraction, and the way that the student typed it.
+pub data TypedFraction { text: Text, value: Fraction }
+
+pub data FractionList { items: List<TypedFraction> }
+
+pub FractionList is Shown {
+  fn text(self) -> Text { @items.map(item => item.text).join(",") }
+}
+
+pub FractionList is FromText {
+  misfit = "takes fractions with commas between them, and each {Fraction.misfit}"
+
+  fn read(text: Str) -> FractionList? {
+    var items = List<TypedFraction>()
+    for typed in text.split(',') {
+      items.push(TypedFraction { text: typed, value: try Fraction.read(typed) })
+    }
+
+    FractionList { items }
+  }
+}
+
 // Returns this fraction of a whole number, rounded down.
 pub fn Fraction.share_of(self, whole: Size) -> Size {
   claim result * @denominator <= whole * @numerator < (result + 1) * @denominator

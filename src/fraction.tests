@@ -45,3 +45,14 @@ test "a fraction that does all that a refusal asks is accepted" {
 test "a fraction reads back as it's printed" (fraction: Fraction) {
   expect Fraction.read("{fraction}") == fraction
 }
+
+test "a list keeps its fractions as typed, in order, with any repeats" {
+  list = FractionList.read("10%,.010,1/1000,10%") else panic("the list is valid")
+  expect list.items.map(item => item.text) == ["10%", ".010", "1/1000", "10%"]
+  expect list.items.map(item => item.value.share_of(1000)) == [100, 10, 1, 100]
+  expect "{list}" == "10%,.010,1/1000,10%"
+}
+
+test "a list with a bad or blank fraction is refused" {
+  expect FractionList.read(each("", ",", "5%,", ",5%", "5%,,1%", "5%, 1%", "5%,1", "5%;1%")) is none
+}
