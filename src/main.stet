@@ -2,39 +2,81 @@
 import cli
 import io
 import ./experiment { Experiment, SlotCount }
-import ./fraction { Fraction }
+import ./fraction { Fraction, FractionList }
 import ./lab
 import ./report
 import ./slots { Key }
+import ./sweep { LastCount, RunCount, Sweep }
+import ./sweep_report
+
+// These aren't the fields' defaults, since an option that doesn't apply is refused with any value.
+const default_empty = Fraction { numerator: 1, denominator: 1000 }
+const default_runs = 10
+const default_last = 10
 
 // Fills hash tables almost completely, and compares what linear probing, double hashing and funnel
-// hashing pay for it.
+// hashing pay for it. To see how the cost grows as a table fills, try a sweep:
+// tablelab --slots 50000 --sweep 10%,0.01,1/2000 --runs 4
+// A sweep's theory is for large tables, and overstates linear probing in nearly full ones.
 data Options {
-  slots: SlotCount = 1_000_000,                                    // the size of each table
-  empty: Fraction = Fraction { numerator: 1, denominator: 1000 },  // how much to leave empty
-  seed: u64 = 1,                                                   // chooses the hash functions
-  keys: List<Int>,                                                 // show the routes of the Nth key
+  slots: SlotCount = 1_000_000,  // the size of each table
+  empty: Fraction?,              // how much to leave empty (1/1000 by default)
+  seed: u64 = 1,                 // chooses the hash functions
+  keys: List<Int>,               // show the routes of the Nth key
+  sweep: FractionList?,          // compare these fractions left empty, with commas between them
+  runs: RunCount?,               // how many seeds a sweep tries, from --seed up, 10 by default
+  last: LastCount?,              // how many last keys a sweep compares, 10 by default
 }
+  where sweep is none or empty is none, "--empty can't be used with --sweep",
+    sweep is none or keys.is_empty(), "--key can't be used with --sweep",
+    sweep is not none or runs is none, "--runs needs --sweep",
+    sweep is not none or last is none, "--last needs --sweep"
 
 Options is cli.Cli {
-  slots as "-n --slots", empty as "-e --empty FRACTION", seed as "-s --seed", keys as "-k --key N"
+  slots as "-n --slots",
+  empty as "-e --empty FRACTION",
+  seed as "-s --seed",
+  keys as "-k --key N",
+  sweep as "--sweep FRACTIONS",
+  runs as "--runs R",
+  last as "--last L"
 }
 
 // This list has no clock and no random numbers, since the same options have to give the same
 // report.
 fn main() -> u8 uses settings, Console, Exit.quit, Log, Stdout.write_unbuffered {
   options = cli.read<Options>("tablelab") catch e { return cli.report(e) }
-  experiment = Experiment { slots: options.slots, empty: options.empty, seed: options.seed }
-  last_key = experiment.key_count()
-  if not options.keys.all(key => 1 <= key <= last_key) {
-    return cli.report(cli.invalid("tablelab", "--key must be 1 to {last_key}, the number of keys"))
-  }
-
-  trials = lab.run(experiment)
-  text = report.render(experiment, trials, options.keys.map(key => Key(key)))
-  io.write_stdout(text) catch e {
-    return io.report(1, "tablelab: the report is incomplete: {e}")
+  match options.sweep {
+    some(fractions) => print_sweep(options, fractions)
+    none => print_experiment(options)
+  } catch e {
+    return match e {
+      cli.Error(refusal) => cli.report(refusal)
+      io.Error(reason) => io.report(1, "tablelab: the report is incomplete: {reason}")
+    }
   }
 
   0
+}
+
+fn print_experiment(options: Options) {
+  empty = options.empty else default_empty
+  experiment = Experiment { slots: options.slots, empty, seed: options.seed }
+  last_key = experiment.key_count()
+  if not options.keys.all(key => 1 <= key <= last_key) {
+    fail cli.invalid("tablelab", "--key must be 1 to {last_key}, the number of keys")
+  }
+
+  trials = lab.run(experiment)
+  io.write_stdout(report.render(experiment, trials, options.keys.map(key => Key(key))))
+}
+
+fn print_sweep(options: Options, fractions: FractionList) {
+  (runs, last_keys) = (options.runs else default_runs, options.last else default_last)
+  if not sweep.has_enough_seeds(options.seed, runs) {
+    fail cli.invalid("tablelab", "--runs {runs} would pass the largest seed, {u64.max_value()}")
+  }
+
+  plan = Sweep { slots: options.slots, first_seed: options.seed, runs, last_keys }
+  sweep_report.write_report(plan, fractions.items, text => io.write_stdout(text))
 }

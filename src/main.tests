@@ -146,3 +146,67 @@ test "so do the reports that have rare lines" with scenarios {
     expect plain_report.unpadded_lines(report).any(line => line.contains(rare))
   })
 }
+
+const sweep_50000: [u8] = embed "../test/golden/sweep_50000.txt"
+const sweep_100: [u8] = embed "../test/golden/sweep_100.txt"
+const sweep_500: [u8] = embed "../test/golden/sweep_500.txt"
+const sweep_1: [u8] = embed "../test/golden/sweep_1.txt"
+
+fn check_output(arguments: Str, expected: [u8]) {
+  with_tool(() => {
+    expect run_command(arguments) == CommandResult { stdout: expected.utf8_lossy() }
+  })
+}
+
+test "a sweep in which the funnel overtakes double hashing" with scenarios {
+  check_output("--slots 50000 --sweep 10%,0.01,1/2000 --runs 4 --seed 1000", sweep_50000)
+}
+
+test "a sweep with the default runs and last keys, and a repeated fraction" with scenarios {
+  check_output("--slots 100 --sweep 5%,1/2,5%", sweep_100)
+}
+
+test "a sweep in which the funnel is cheapest, but fails keys and wins nothing" with scenarios {
+  check_output("--slots 500 --sweep 0 --runs 4 --seed 13 --last 3", sweep_500)
+}
+
+test "a sweep of one key, with the largest seed" with scenarios {
+  check_output("--slots 1 --sweep 0 --runs 1 --seed 18446744073709551615", sweep_1)
+}
+
+const bad_list = "--sweep takes fractions with commas between them, and each must be at least 0 and less than 1, written like 1/1000, 0.001 or 0.1%, with up to 16 digits in a number"
+
+test "a bad sweep is refused, with the option's name" with scenarios {
+  (arguments, reason) = each(
+    ("--sweep 5%,,1%", bad_list),
+    ("--sweep 5%,100%", bad_list),
+    ("--sweep=", bad_list),
+    ("--sweep 5% --empty 1/1000", "--empty can't be used with --sweep"),
+    ("--sweep 5% --key 1", "--key can't be used with --sweep"),
+    ("--runs 10", "--runs needs --sweep"),
+    ("--last 10", "--last needs --sweep"),
+    ("--sweep 5% --runs 0", "--runs must be 1 to 10000"),
+    ("--sweep 5% --runs 10001", "--runs must be 1 to 10000"),
+    ("--sweep 5% --last 0", "--last must be 1 to 4294967295"),
+    ("--sweep 5% --last 4294967296", "--last must be 1 to 4294967295"),
+    (
+      "--sweep 1% --runs 2 --seed 18446744073709551615",
+      "--runs 2 would pass the largest seed, 18446744073709551615",
+    ),
+    (
+      "--sweep 1% --seed 18446744073709551607",
+      "--runs 10 would pass the largest seed, 18446744073709551615",
+    ),
+  )
+  with_tool(() => {
+    expect run_command("--slots 100 {arguments}") == refusal(reason)
+  })
+}
+
+test "the help shows a sweep, and the limits of its theory" with scenarios {
+  with_tool(() => {
+    help = run_command("--help").stdout
+    expect help.contains("--sweep 10%,0.01,1/2000")
+    expect help.contains("is for large tables, and overstates linear probing in nearly full ones")
+  })
+}
