@@ -7,6 +7,7 @@ import ./lab
 import ./report
 import ./slots { Key }
 import ./sweep { LastCount, RunCount, Sweep }
+import ./sweep_csv
 import ./sweep_report
 
 // These aren't the fields' defaults, since an option that doesn't apply is refused with any value.
@@ -26,11 +27,13 @@ data Options {
   sweep: FractionList?,          // compare these fractions left empty, with commas between them
   runs: RunCount?,               // how many seeds a sweep tries, from --seed up, 10 by default
   last: LastCount?,              // how many last keys a sweep compares, 10 by default
+  csv: Bool,                     // print a sweep's data for plotting, in place of its report
 }
   where sweep is none or empty is none, "--empty can't be used with --sweep",
     sweep is none or keys.is_empty(), "--key can't be used with --sweep",
     sweep is not none or runs is none, "--runs needs --sweep",
-    sweep is not none or last is none, "--last needs --sweep"
+    sweep is not none or last is none, "--last needs --sweep",
+    sweep is not none or not csv, "--csv needs --sweep"
 
 Options is cli.Cli {
   slots as "-n --slots",
@@ -78,5 +81,9 @@ fn print_sweep(options: Options, fractions: FractionList) {
   }
 
   plan = Sweep { slots: options.slots, first_seed: options.seed, runs, last_keys }
-  sweep_report.write_report(plan, fractions.items, text => io.write_stdout(text))
+  if options.csv {
+    sweep_csv.write(plan, fractions.items, text => io.write_stdout(text))
+  } else {
+    sweep_report.write(plan, fractions.items, text => io.write_stdout(text))
+  }
 }

@@ -151,6 +151,7 @@ const sweep_50000: [u8] = embed "../test/golden/sweep_50000.txt"
 const sweep_100: [u8] = embed "../test/golden/sweep_100.txt"
 const sweep_500: [u8] = embed "../test/golden/sweep_500.txt"
 const sweep_1: [u8] = embed "../test/golden/sweep_1.txt"
+const sweep_5000: [u8] = embed "../test/golden/sweep_5000.csv"
 
 fn check_output(arguments: Str, expected: [u8]) {
   with_tool(() => {
@@ -174,6 +175,10 @@ test "a sweep of one key, with the largest seed" with scenarios {
   check_output("--slots 1 --sweep 0 --runs 1 --seed 18446744073709551615", sweep_1)
 }
 
+test "a sweep's data, with a run that placed no last key" with scenarios {
+  check_output("--slots 5000 --sweep 0,2.5% --runs 2 --seed 2 --last 1 --csv", sweep_5000)
+}
+
 const bad_list = "--sweep takes fractions with commas between them, and each must be at least 0 and less than 1, written like 1/1000, 0.001 or 0.1%, with up to 16 digits in a number"
 
 test "a bad sweep is refused, with the option's name" with scenarios {
@@ -185,6 +190,7 @@ test "a bad sweep is refused, with the option's name" with scenarios {
     ("--sweep 5% --key 1", "--key can't be used with --sweep"),
     ("--runs 10", "--runs needs --sweep"),
     ("--last 10", "--last needs --sweep"),
+    ("--csv", "--csv needs --sweep"),
     ("--sweep 5% --runs 0", "--runs must be 1 to 10000"),
     ("--sweep 5% --runs 10001", "--runs must be 1 to 10000"),
     ("--sweep 5% --last 0", "--last must be 1 to 4294967295"),

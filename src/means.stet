@@ -18,3 +18,5 @@ pub fn text(mean: Mean?) -> Text {
   Mean { tenths } = mean else return "-"
   "{(tenths / 10).with_commas()}.{tenths % 10}"
 }
+
+pub fn Mean.without_commas(self) -> Text { "{@tenths / 10}.{@tenths % 10}" }

@@ -9,7 +9,7 @@ import ./standing { Standing }
 import ./sweep { Run, Sweep }
 import ./theory
 
-pub fn write_report<E>(sweep: Sweep, fractions: [TypedFraction], emit: fn(Str) fails E) {
+pub fn write<E>(sweep: Sweep, fractions: [TypedFraction], emit: fn(Str) fails E) {
   emit(heading(sweep))
   var closing: List<List<Text>> = [titles("empty") + ["failed", "most wins"]]
   for empty in fractions {
