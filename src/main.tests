@@ -1,6 +1,7 @@
 // These tests run the real main on a simulated machine.
 import server/scenarios { CommandResult, run_command }
 import ./plain_report
+import ./plain_sweep
 
 fn with_tool(scene: fn()) { scenarios.run(main, autostart: false, scene) }
 
@@ -214,5 +215,49 @@ test "the help shows a sweep, and the limits of its theory" with scenarios {
     help = run_command("--help").stdout
     expect help.contains("--sweep 10%,0.01,1/2000")
     expect help.contains("is for large tables, and overstates linear probing in nearly full ones")
+  })
+}
+
+// Compares the report and the data with the plain version's, and returns the report's lines.
+fn check_sweep_against_plain(plan: Sweep, fractions: [Fraction]) -> List<Text> {
+  command = "-n {plan.slots} -s {plan.first_seed} --runs {plan.runs} --last {plan.last_keys} "
+    + "--sweep {fractions.map(empty => "{empty}").join(",")}"
+  expect run_command("{command} --csv")
+    == CommandResult { stdout: plain_sweep.expected_csv(plan, fractions) }
+
+  result = run_command(command)
+  expect result.exit_code == 0 and result.stderr == ""
+  lines = plain_report.unpadded_lines(result.stdout)
+  plain_sweep.check_report(lines, plan, fractions)
+  lines
+}
+
+// The tables are small, so that ties and failed keys are common.
+type SmallSize = Int where 1 <= it <= 120
+type FewRuns = Int where 1 <= it <= 5
+
+test "a sweep says what a plain version finds" (
+  slots: SmallSize,
+  empty: Fraction,
+  first_seed: u32,
+  runs: FewRuns,
+  last_keys: LastCount,
+) with scenarios {
+  plan = Sweep { slots, first_seed, runs, last_keys }
+  with_tool(() => { _ = check_sweep_against_plain(plan, [empty, nothing_empty]) })
+}
+
+const nothing_empty = Fraction { numerator: 0, denominator: 1 }
+
+// Small sweeps seldom have these lines.
+test "so do the sweeps that have rare lines" with scenarios {
+  (plan, rare) = each(
+    (Sweep { slots: 200, first_seed: 1, runs: 1, last_keys: 1 }, "in the best run 117.0 149.0 -"),
+    (Sweep { slots: 1200, first_seed: 1, runs: 2, last_keys: 1 }, "in the worst run 1,"),
+    (Sweep { slots: 1200, first_seed: 1, runs: 1, last_keys: 4_294_967_295 }, "the last 1,200, on"),
+    (Sweep { slots: 3, first_seed: 1, runs: 3000, last_keys: 2 }, "failed keys 0 0 2,737"),
+  )
+  with_tool(() => {
+    expect check_sweep_against_plain(plan, [nothing_empty]).any(line => line.starts_with(rare))
   })
 }

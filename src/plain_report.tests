@@ -7,11 +7,11 @@ import ./layout { Area, Layout }
 import ./slots { Key }
 
 // A look at a slot, which is empty if its holder is 0. Only a funnel has more than one area.
-data Look { area: Int, slot: Int, holder: Int }
+pub data Look { area: Int, slot: Int, holder: Int }
 
-data Attempt { key: Int, looks: List<Look>, is_placed: Bool }
+pub data Attempt { key: Int, looks: List<Look>, is_placed: Bool }
 
-data Run { title: Text, attempts: List<Attempt> }
+pub data Run { title: Text, attempts: List<Attempt> }
 
 // Returns the lines that aren't blank, with one space between words.
 pub fn unpadded_lines(report: Str) -> List<Text> {
@@ -23,16 +23,7 @@ pub fn unpadded_lines(report: Str) -> List<Text> {
 pub fn expected_lines(experiment: Experiment, chosen_keys: [Int]) -> List<Text> {
   (size, keys, hasher) = (experiment.slots, experiment.key_count(), Hasher(experiment.seed))
   layout = Layout(size, experiment.empty)
-  runs = [
-    fill("linear probing", experiment, (key, probe) => {
-      (0, (hasher.choose(key, 0, size) + probe) % size)
-    }),
-    fill("double hashing", experiment, (key, probe) => {
-      (0, (hasher.choose(key, 0, size) + probe * double_step(hasher, key, size)) % size)
-    }),
-    fill("funnel hashing", experiment, (key, probe) => funnel_probe(layout, hasher, key, probe)),
-  ]
-
+  runs = fill_all(experiment)
   var lines: List<Text> = [
     "Each method gets {keys.with_noun("key")} and {size.with_noun("slot")}, "
       + "with {(size - keys).with_commas()} to spare (seed {experiment.seed}).",
@@ -50,6 +41,20 @@ pub fn expected_lines(experiment: Experiment, chosen_keys: [Int]) -> List<Text> 
   }
 
   lines
+}
+
+pub fn fill_all(experiment: Experiment) -> List<Run> {
+  (size, hasher) = (experiment.slots, Hasher(experiment.seed))
+  layout = Layout(size, experiment.empty)
+  [
+    fill("linear probing", experiment, (key, probe) => {
+      (0, (hasher.choose(key, 0, size) + probe) % size)
+    }),
+    fill("double hashing", experiment, (key, probe) => {
+      (0, (hasher.choose(key, 0, size) + probe * double_step(hasher, key, size)) % size)
+    }),
+    fill("funnel hashing", experiment, (key, probe) => funnel_probe(layout, hasher, key, probe)),
+  ]
 }
 
 // `probe` gives the area and the slot of a key's next look, or none if it has run out of them.
@@ -100,11 +105,13 @@ fn bucket_start(area: Area, hasher: Hasher, key: Key, draw: Int) -> Int {
   area.start + hasher.choose(key, draw, area.buckets) * area.bucket_size
 }
 
-fn placed(attempts: [Attempt]) -> List<Attempt> { attempts.filter(attempt => attempt.is_placed) }
+pub fn placed(attempts: [Attempt]) -> List<Attempt> {
+  attempts.filter(attempt => attempt.is_placed)
+}
 
-fn probes(attempts: [Attempt]) -> Int { attempts.sum(attempt => attempt.looks.size) }
+pub fn probes(attempts: [Attempt]) -> Int { attempts.sum(attempt => attempt.looks.size) }
 
-fn mean(attempts: [Attempt]) -> Text {
+pub fn mean(attempts: [Attempt]) -> Text {
   if attempts.is_empty() { return "-" }
   hundredths = 100 * probes(attempts) / attempts.size
   tenths = (hundredths + 5) / 10
