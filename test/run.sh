@@ -50,3 +50,36 @@ check_report 200 200
 # The largest table. It's nearly empty, so little of its memory is ever touched.
 "$PROGRAM" --slots 4294967295 --empty 0.99999999 --key 43 > out
 check_report 4294967295 43
+
+# Each run of a sweep has the figures that it has alone, where the last 1,000 keys are a stretch too.
+"$PROGRAM" --sweep 1/1000,0 --runs 2 --seed 7 --last 1000 --csv > data
+for empty in 1/1000 0; do
+  for seed in 7 8; do
+    "$PROGRAM" --empty $empty --seed $seed | tr -d , | awk '
+      /^[A-Z][A-Z]/ { section = $1 }
+      section == "SUMMARY" && NF == 7 && $3 != "mean" { row[++methods] = $3 " " $4 " " $6 " " $7 }
+      /^the last 1000 / { for (m = 1; m <= 3; m++) print row[m], $(m + 5) }'
+  done
+done > alone
+awk -F , 'NR > 1 { print $6, $7, $12, $13, $11 }' data | cmp - alone
+[ "$(wc -l < alone)" -eq 12 ]
+
+# The most runs, ending at the largest seed. Each has a line for each method, once.
+"$PROGRAM" --slots 100 --sweep 5% --runs 10000 --seed 18446744073709541616 --csv > data
+[ "$(wc -l < data)" -eq 30001 ]
+[ "$(cut -d , -f 4,5 data | sort -u | wc -l)" -eq 30001 ]
+tail -n 1 data | grep -q '^100,5%,5,18446744073709551615,funnel hashing,'
+
+# A sweep of the largest table, with the most last keys.
+"$PROGRAM" --slots 4294967295 --sweep 0.99999999 --runs 2 --last 4294967295 > out
+grep -q '^the last 43, on average  *1.0  *1.0  *1.0$' out
+
+# Output that can't be written gives exit code 1.
+if [ -w /dev/full ]; then
+  for options in "" "--sweep 5%" "--sweep 5% --csv"; do
+    code=0
+    "$PROGRAM" --slots 100 $options > /dev/full 2> errors || code=$?
+    [ $code -eq 1 ]
+    grep -q 'the report is incomplete' errors
+  done
+fi
