@@ -40,6 +40,7 @@ spec fn are_longest_first(stretches: [Stretch]) -> Bool {
 
 pub fn Ending.new(last_key: Size, chosen_length: Size = 0) -> Ending {
   claim result.last_key == last_key and result.history == []
+  claim result.chosen.length == chosen_length
 
   var stretches = List<Stretch>(), length = keys_to_list
   while length < last_key {
@@ -53,6 +54,7 @@ pub fn Ending.new(last_key: Size, chosen_length: Size = 0) -> Ending {
 pub inline fn Ending.add(edit self, key: Key, insertion: Insertion) {
   proved require key == @history.size + 1 and key <= @last_key
   claim @history == old @history + [insertion] and @last_key == old @last_key
+  claim @chosen.length == old @chosen.length
 
   @history = proof_only(@history + [insertion])
   keys_to_come = @last_key - key

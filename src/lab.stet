@@ -36,10 +36,11 @@ pub type Trial {
   claim @table.slots().key_count() == @tally.placed.keys
   claim @method is :funnel or @tally.failed.keys == 0
 
-// Whether the method had the slots and the hash functions that were asked for, and counted as many
-// insertions as there are keys.
-spec fn Trial.is_fair(self, experiment: Experiment) -> Bool {
+// Whether the method had the slots, the layout and the hash functions that were asked for, and
+// counted as many insertions as there are keys.
+pub spec fn Trial.is_fair(self, experiment: Experiment) -> Bool {
   @table.size() == experiment.slots
+    and @table.has_layout_for(experiment)
     and @table.hasher() == Hasher(experiment.seed)
     and @tally.placed.keys + @tally.failed.keys == experiment.key_count()
 }
@@ -56,18 +57,20 @@ pub spec fn Table.is_result_of(self, history: [Insertion]) -> Bool {
 pub fn run(experiment: Experiment, last_keys: Size = 0) -> List<Trial> {
   claim result.size == Method.all.size, every trial in result { trial.is_fair(experiment) }
   claim every index, trial in result { trial.method == Method.all[index] }
+  claim every trial in result { trial.ending.chosen.length == last_keys }
 
   parallel.map(Method.all, method => run_trial(method, experiment, last_keys))
 }
 
 fn run_trial(method: Method, experiment: Experiment, last_keys: Size) -> Trial {
   claim result.is_fair(experiment) and result.method == method
+  claim result.ending.chosen.length == last_keys
 
   var table = Table(method, experiment), tally = Tally()
   var ending = Ending(experiment.key_count(), last_keys)
   for number in 1..experiment.key_count() + 1 {
     invariant table.size() == experiment.slots and table.method() == method
-    invariant table.hasher() == Hasher(experiment.seed)
+    invariant table.hasher() == Hasher(experiment.seed) and table.has_layout_for(experiment)
     invariant table.slots().key_count() == tally.placed.keys
 
     // The table holds just what the keys so far left in it, and still shows each one's search.
@@ -89,7 +92,7 @@ fn run_trial(method: Method, experiment: Experiment, last_keys: Size) -> Trial {
 
 fn Table.new(method: Method, experiment: Experiment) -> Table {
   claim result.method() == method and result.size() == experiment.slots
-  claim result.hasher() == Hasher(experiment.seed)
+  claim result.hasher() == Hasher(experiment.seed) and result.has_layout_for(experiment)
   claim result.is_result_of([]) and result.slots().key_count() == 0
 
   hasher = Hasher(experiment.seed)
@@ -118,6 +121,7 @@ spec fn Table.has_inserted(self, before: Table, key: Key, insertion: Insertion) 
     and @slots().has_gained(before.slots(), insertion.slot, key)
     and @method() == before.method()
     and @hasher() == before.hasher()
+    and @layout() == before.layout()
     and every other: Key { @sequence(other) == before.sequence(other) }
 }
 
@@ -132,6 +136,18 @@ spec fn Table.hasher(self) -> Hasher {
   match self {
     :classic(classic) => classic.hasher
     :funnel(funnel) => funnel.hasher
+  }
+}
+
+spec fn Table.layout(self) -> Layout? {
+  if self is :funnel(funnel) { funnel.layout } else { none }
+}
+
+spec fn Table.has_layout_for(self, experiment: Experiment) -> Bool {
+  if @layout() is some(layout) {
+    layout == Layout(experiment.slots, experiment.empty)
+  } else {
+    true
   }
 }
 

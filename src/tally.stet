@@ -55,7 +55,7 @@ pub spec fn placed_in(insertions: [Insertion]) -> [Insertion] {
   insertions.filter(insertion => insertion.slot is not none)
 }
 
-spec fn failed_in(insertions: [Insertion]) -> [Insertion] {
+pub spec fn failed_in(insertions: [Insertion]) -> [Insertion] {
   insertions.filter(insertion => insertion.slot is none)
 }
 
@@ -63,7 +63,7 @@ pub spec fn Total.is_total_of(self, insertions: [Insertion]) -> Bool {
   @keys == insertions.size and @probes == insertions.sum(insertion => insertion.probes)
 }
 
-spec fn is_worst_in(history: [Insertion], worst: Worst?) -> Bool {
+pub spec fn is_worst_in(history: [Insertion], worst: Worst?) -> Bool {
   Worst { key, probes } = worst else return every insertion in history { insertion.slot is none }
   key <= history.size
     and history[key - 1].slot is not none
