@@ -1,6 +1,6 @@
 // Sums up the runs of one fraction: how each method did, and which did best.
 import ./lab { Method }
-import ./means { Mean }
+import ./means { Mean, is_mean_of }
 import ./sweep { Outcome, Run }
 import ./tally { Worst }
 
@@ -19,6 +19,14 @@ pub data Standing {
 pub data Costliest { seed: u64, worst: Worst }
 
 pub fn Standing.new(runs: [Run], method: Method) -> Standing {
+  claim result.failed_keys == runs.sum(run => run.outcome(method).failed_keys)
+  claim is_mean_of(result.all_keys, runs.map(run => run.outcome(method).placed))
+  claim is_mean_of(result.last_keys, runs.map(run => run.outcome(method).last_placed))
+  claim if are_comparable(runs) { result.wins == runs_won(runs, method) }
+
+  // A method never wins a run in which it failed a key.
+  claim result.wins <= runs.count(run => run.outcome(method).failed_keys == 0)
+
   // Rounding keeps means in order, so the lowest and the highest can be picked after it.
   run_tenths = runs.filter_map(run => Mean.of([run.outcome(method).last_placed])?.tenths)
   Standing {
@@ -34,14 +42,50 @@ pub fn Standing.new(runs: [Run], method: Method) -> Standing {
 
 // Returns none for a tie.
 pub fn most_wins(runs: [Run]) -> Method? {
+  claim if are_comparable(runs) {
+    every method: Method {
+      (result == method) == every other: Method {
+        other == method or runs_won(runs, other) < runs_won(runs, method)
+      }
+    }
+  }
+
   Method.all.first_where(method => {
     Method.all.all(other => other == method or wins(runs, other) < wins(runs, method))
   })
 }
 
-fn wins(runs: [Run], method: Method) -> Size { runs.count(run => is_winner(run, method)) }
+fn wins(runs: [Run], method: Method) -> Size {
+  claim if are_comparable(runs) { result == runs_won(runs, method) }
+  claim result <= runs.count(run => run.outcome(method).failed_keys == 0)
+
+  runs.count(run => is_winner(run, method))
+}
+
+spec fn are_comparable(runs: [Run]) -> Bool {
+  every run in runs { run.is_comparable() }
+}
+
+spec fn runs_won(runs: [Run], method: Method) -> Int {
+  runs.count(run => has_lowest_mean(run, method))
+}
+
+// Whether the method failed no key, and has a lower last-key mean than any other that failed none.
+spec fn has_lowest_mean(run: Run, method: Method) -> Bool {
+  own = run.outcome(method)
+  own.failed_keys == 0 and every other: Method {
+    rival = run.outcome(other)
+    if other != method and rival.failed_keys == 0 {
+      own.last_placed.probes * rival.last_placed.keys
+        < rival.last_placed.probes * own.last_placed.keys
+    }
+  }
+}
 
 fn is_winner(run: Run, method: Method) -> Bool {
+  claim if run.is_comparable() { result == has_lowest_mean(run, method) }
+  claim if result { run.outcome(method).failed_keys == 0 }
+
   Method.all.all(other => other == method or beats(run.outcome(method), run.outcome(other)))
 }
 
