@@ -34,6 +34,7 @@ pub proof fn fair_trials_agree(one: Trial, other: Trial, experiment: Experiment)
   require one.is_fair(experiment), other.is_fair(experiment), one.method == other.method
   claim one.tally.history == other.tally.history
 
+  // Each key has the same slots to look at in both.
   prove every key: Key { one.table.sequence(key) == other.table.sequence(key) }
 
   histories_agree(
@@ -61,13 +62,9 @@ proof fn stops_no_sooner(a: Table, of_a: [Insertion], b: Table, of_b: [Insertion
   require key <= min(of_a.size, of_b.size), every index in 0..key - 1 { of_a[index] == of_b[index] }
   claim of_a[key - 1].passed() >= of_b[key - 1].passed()
 
-  prove a.slots().shows_search(a.sequence(key), key, of_a[key - 1])
-  prove b.slots().shows_search(b.sequence(key), key, of_b[key - 1])
-
   if of_a[key - 1].passed() < of_b[key - 1].passed() {
     slot = a.sequence(key)[of_a[key - 1].passed()]
     earlier = Key(b.slots().content(slot))
     prove of_b[earlier - 1].slot == slot
-    prove a.slots().shows_search(a.sequence(earlier), earlier, of_a[earlier - 1])
   }
 }
