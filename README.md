@@ -10,7 +10,8 @@ cost. It feeds the same keys to three methods:
   random slots, and then the emptier of two buckets. If those are full too, the insertion fails.
 
 The report has a summary, any failed insertions, probe histograms, the cost of the last insertions,
-the occupancy of each level, and the routes of any keys that you choose.
+the occupancy of each level, and the routes of any keys that you choose. A sweep repeats the
+experiment over several fractions and seeds, to show how the cost grows as a table fills.
 
 ## Running it
 
@@ -32,6 +33,10 @@ That fills a million slots until a thousandth of them are left. Here's part of w
 | `-e`, `--empty FRACTION` | How much is left empty, written like `1/1000`, `0.001` or `0.1%`, with up to 16 digits in a number | 1/1000 |
 | `-s`, `--seed N` | The hash functions. The same options always give the same report | 1 |
 | `-k`, `--key N` | A key whose routes to show. The keys are 1, 2, 3 and so on. It can be repeated | |
+| `--sweep FRACTIONS` | Runs a sweep of these fractions, each written as for `--empty`, with commas between them. It can't be used with `--empty` or `--key` | |
+| `--runs R` | How many seeds a sweep tries for each fraction, counting up from `--seed`. Up to 10000 | 10 |
+| `--last L` | How many of each run's last keys a sweep compares, up to 4294967295. If there are fewer keys, it takes them all | 10 |
+| `--csv` | Prints a sweep's data in place of its report | |
 
 Some things to try:
 
@@ -42,6 +47,52 @@ Some things to try:
 
 The default takes about a tenth of a second, and 100 million slots about 11 seconds. The three tables
 need a little over 12 bytes of memory for each slot.
+
+## Sweeps
+
+    tmp/tablelab --slots 50000 --sweep 10%,0.01,1/2000 --runs 4 --seed 1000
+
+That prints a table for each fraction, and then one that sets them side by side. It ends like this:
+
+    EMPTY 1/2000: 49,975 keys, 25 to spare
+                             linear probing  double hashing  funnel hashing
+    failed keys                           0               0               0
+    all keys, on average              126.7             7.5            77.0
+    the last 10, on average        23,172.3         1,657.8           536.5
+      in theory                           -         1,654.1               -
+      in the best run              19,911.3         1,379.4           536.5
+      in the worst run             30,195.1         1,937.1           536.5
+    runs won                              0               0               4
+    most probes                      48,109           4,707             541
+      with seed                        1001            1001            1000
+      for key                         49971           49972           49975
+
+    THE LAST KEYS, ON AVERAGE
+    empty   linear probing  double hashing  funnel hashing  failed  most wins
+    10%               27.7             8.6            71.0       0  double hashing
+    0.01           2,967.0            69.0           253.6       0  double hashing
+    1/2000        23,172.3         1,657.8           536.5       0  funnel hashing
+
+- **The means** pool the placed keys of all the runs. Failed keys are only counted, so read a mean
+  together with its method's failures. The best and worst runs have the lowest and highest last-key
+  means of their own. A mean of no keys is `-`.
+- **The theory** is the last keys' mean of (1 + 1/d²)/2 for linear probing and 1/d for double hashing,
+  where d is the fraction that's empty as a key arrives. It's for large tables, and overstates linear
+  probing in nearly full ones. It's `-` for the funnel, and where it's more than the number of slots.
+- **A run is won** by the method with the lowest last-key mean, before rounding, among those that
+  failed no key in that run. If two share the lowest, nobody wins.
+- **The most probes** come with a seed and a key, so you can follow that key in a run of its own:
+
+      tmp/tablelab --slots 50000 --empty 1/2000 --seed 1001 --key 49971
+
+With `--csv` there's a line for each fraction, seed and method, for plotting. Every probe figure covers
+placed keys only, and `last_mean` is blank if no last key was placed.
+
+    slots,empty,spare,seed,method,placed,failed,probes,last_placed,last_probes,last_mean,most_probes,for_key
+    5000,0,0,2,linear probing,5000,0,214159,1,716,716.0,4708,4993
+
+A sweep makes one run at a time, so it needs little more memory than a single run, and takes as long
+as all of its runs would.
 
 ## What's proved
 
@@ -71,6 +122,15 @@ that each method has a key look at.
   has every slot that the key looked at, in order, in the right areas and buckets. A classic route
   has the key's step, its last probe, and up to five of its first probes, with the keys that they
   found.
+- **Every run in a sweep is the one that the same slots, fraction and seed give alone.** A fraction
+  has one run for each seed, in order. Each keeps that run's placed and failed keys, its probes, its
+  most expensive key, and the probes of those of its last keys that were placed.
+- **A sweep's totals count each of a fraction's runs once, and failed keys never enter a mean.** The
+  means of all keys and of the last keys are the placed keys' probes over their number, rounded half
+  up.
+- **A method never wins a run in which it failed a key.** It wins just when it failed none, and its
+  exact last-key mean is below that of each other method that failed none. A method has "most wins"
+  just when it has more than each of the others.
 
 The compiler also checks that the program uses no clock and no random numbers.
 
@@ -83,9 +143,14 @@ The compiler also checks that the program uses no clock and no random numbers.
 - That the order of the two-choice area's slots puts a key in the emptier bucket.
 - Reading the options, refusing a key that wasn't inserted, and that the last insertions are
   averaged over 10, 100, 1,000 keys and so on.
-- All of the printing, including the rounding of means and the count of each level's keys. Every
-  line is compared with a plain version of the lab (src/plain_report.tests) on tables of up to 1,000
-  slots, and two whole reports are compared byte for byte. test/run.sh checks that large ones add up.
+- All of the printing, including how means are written and the count of each level's keys. Every line
+  of a single run's report is compared with a plain version of the lab (src/plain_report.tests) on
+  tables of up to 1,000 slots, and two whole reports are compared byte for byte. test/run.sh checks
+  that large ones add up.
+- A sweep's theory, its best and worst runs, which run had the most probes, that each fraction is run
+  and shown in its turn, and its report and CSV as they're printed. Both are compared with a plain
+  version (src/plain_sweep.tests) on small tables, and five whole outputs byte for byte. That a sweep
+  holds only one run's tables at a time was measured by hand.
 - That the same options give the same report.
 - That the program finishes and doesn't panic. As a route is found, it's checked never to pass an
   empty slot.
