@@ -1,7 +1,13 @@
 # Notes
 
 ## Open questions about the spec
-None. The owner has decided the five that were here, and they're marked "Decided" below.
+1. **May a method that failed a key win a single run?** The ticket for `--last` gives the win to the
+   lowest mean, but rule 9 forbids that if the method failed a key, so rule 9 is kept. With `--slots
+   500 --empty 0 --seed 13 --last 3`, the funnel's 181.0 is the lowest, but it failed two of those
+   three keys, and the winner is linear probing, with 237.7.
+2. **Should a method that failed a key be able to tie a single run?** It can, as that ticket says, since
+   nobody wins a tie. A sweep ignores such a method, so the two can differ: `--slots 500 --empty 0
+   --seed 64 --last 2` is a tie, but a sweep counts that run as a win for double hashing.
 
 ## Rules that must always hold
 1. The comparison is fair: every method gets the same keys, in the same order, and exactly the number
@@ -18,6 +24,9 @@ None. The owner has decided the five that were here, and they're marked "Decided
    counted once.
 9. A method never wins a run in which it failed a key, and failed keys never enter a measured mean.
 10. A sweep holds only one run's tables at a time.
+11. The means in THE WINNER are those that a sweep of one run shows for the same slots, fraction, seed
+    and `--last`.
+12. Adding `--last` changes nothing else in a report.
 
 ## Other rules
 - **Decided: the funnel is the paper's whole construction,** with a small overflow area below the last
@@ -45,15 +54,19 @@ None. The owner has decided the five that were here, and they're marked "Decided
   101.
 - A sweep refuses, with exit code 2 and the option's name: a bad or blank fraction, which includes
   one with a space beside it; `--empty` or `--key`; and `--runs` that would pass the largest seed,
-  even if it's the default 10. `--runs`, `--last` and `--csv` are refused without `--sweep`.
+  even if it's the default 10. `--runs` and `--csv` are refused without `--sweep`.
 - A sweep's means pool the placed keys of all its runs, and round half up to one decimal. A mean of no
   keys is `-`, or blank in the CSV. The best and worst runs are among those that placed a last key.
 - The theory is the mean, over the last keys, of (1 + 1/d²)/2 for linear probing and 1/d for double
   hashing, where d is the fraction that's empty as the key arrives. It's `-` for the funnel, and if
   it's more than the number of slots. At a boundary it may go either way.
-- Of the methods that failed no key in a run, the one with the lowest last-key mean wins it, compared
-  before rounding. If two share the lowest, nobody wins. "Most wins" is `tie` unless one method has
-  more than each of the others.
+- Of the methods that failed no key in a sweep's run, the one with the lowest last-key mean wins it,
+  compared before rounding. If two share the lowest, nobody wins. "Most wins" is `tie` unless one
+  method has more than each of the others.
+- With `--last`, a single run's report has THE WINNER, straight after THE LAST INSERTIONS. The lowest
+  last-key mean wins, compared before rounding, and it's a tie if that's shared. If the lowest belongs
+  only to a method that failed any key, the other two are compared instead. A method that placed none
+  of the last keys has `-` for its mean, and neither wins nor ties.
 - If keys in a sweep tie for the most probes, the lowest seed is shown, and then the lowest key.
 - A sweep prints each fraction's results as soon as it has them, and stops at the first that can't be
   written, with exit code 1.
