@@ -1,8 +1,8 @@
-// Sums up the runs of one fraction: how each method did, and which did best.
+// Sums up the runs of one fraction, or a single run: how each method did, and which did best.
 import ./lab { Method }
 import ./means { Mean, is_mean_of }
 import ./sweep { Outcome, Run }
-import ./tally { Worst }
+import ./tally { Total, Worst }
 
 // How one method did in all the runs. The means are of placed keys only.
 pub data Standing {
@@ -53,6 +53,22 @@ pub fn most_wins(runs: [Run]) -> Method? {
   Method.all.first_where(method => {
     Method.all.all(other => other == method or wins(runs, other) < wins(runs, method))
   })
+}
+
+// The winner of a run that's reported alone, or none for a tie. As in a sweep, a method that failed
+// a key can't win, but here it can tie.
+pub fn single_winner(run: Run) -> Method? {
+  best = try Method.all.first_where(method => is_winner(run, method))
+  is_tied = Method.all.any(other => {
+    other != best and have_same_mean(run.outcome(best).last_placed, run.outcome(other).last_placed)
+  })
+
+  if is_tied { none } else { best }
+}
+
+// This is exact. A total of no keys has no mean.
+fn have_same_mean(one: Total, other: Total) -> Bool {
+  one.keys > 0 and other.keys > 0 and i128(one.probes) * other.keys == i128(other.probes) * one.keys
 }
 
 fn wins(runs: [Run], method: Method) -> Size {

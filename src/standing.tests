@@ -1,5 +1,3 @@
-import ./tally { Total }
-
 // A trial of 200 keys, whose last 100 took these probes, and whose others took one each.
 fn clean(last_probes: Size) -> Outcome {
   Outcome {
@@ -92,4 +90,41 @@ test "a tie for the most probes goes to the lowest seed, whatever the keys" {
   worsts = [Worst { key: 5, probes: 8 }, Worst { key: 7, probes: 9 }, Worst { key: 6, probes: 9 }]
   expect funnel_standing(worsts.map(worst => Outcome { ..clean(500), worst })).costliest
     == Costliest { seed: 2, worst: worsts[1] }
+}
+
+fn winner_alone(linear: Outcome, double: Outcome, funnel: Outcome) -> Method? {
+  single_winner(Run { seed: 1, outcomes: [linear, double, funnel] })
+}
+
+// Half of its last 100 keys failed, and the others took these probes.
+fn half_placed(last_probes: Size) -> Outcome {
+  Outcome {
+    ..clean(last_probes),
+    placed: Total { keys: 150, probes: 100 + last_probes },
+    last_placed: Total { keys: 50, probes: last_probes },
+    failed_keys: 50,
+  }
+}
+
+test "a single run goes to the lowest exact mean, unless that's shared" {
+  expect winner_alone(clean(501), clean(500), clean(502)) == :double
+  expect winner_alone(clean(900), clean(900), clean(500)) == :funnel
+  expect winner_alone(clean(500), clean(900), clean(500)) is none
+}
+
+test "if a method that failed a key has the lowest mean, or none, the others are compared" {
+  funnel = each(failing(100), half_placed(249), no_last_key)
+  expect winner_alone(clean(500), clean(900), funnel) == :linear
+  expect winner_alone(clean(500), clean(500), funnel) is none
+}
+
+test "a method that failed a key can tie a single run, by its mean and not its total" {
+  expect winner_alone(clean(500), clean(900), each(failing(500), half_placed(250))) is none
+  expect winner_alone(clean(500), clean(900), half_placed(each(251, 450, 500))) == :linear
+}
+
+test "the largest table's means can be compared" {
+  most = Total { keys: 4_294_967_295, probes: 4_294_967_295_000_000 }
+  expect have_same_mean(most, Total { keys: 4_294_967_294, probes: 4_294_967_294_000_000 })
+  expect not have_same_mean(most, Total { ..most, probes: most.probes + 1 })
 }
