@@ -16,7 +16,9 @@ const default_runs = 10
 const default_last = 10
 
 // Fills hash tables almost completely, and compares what linear probing, double hashing and funnel
-// hashing pay for it. To see how the cost grows as a table fills, try a sweep:
+// hashing pay for it. With --last, a single run names its winner, which is never a method that
+// failed a key. A sweep compares the last 10 keys by default.
+// To see how the cost grows as a table fills, try a sweep:
 // tablelab --slots 50000 --sweep 10%,0.01,1/2000 --runs 4
 // A sweep's theory is for large tables, and overstates linear probing in nearly full ones.
 data Options {
@@ -26,13 +28,12 @@ data Options {
   keys: List<Int>,               // show the routes of the Nth key
   sweep: FractionList?,          // compare these fractions left empty, with commas between them
   runs: RunCount?,               // how many seeds a sweep tries, from --seed up, 10 by default
-  last: LastCount?,              // how many last keys a sweep compares, 10 by default
+  last: LastCount?,              // how many last keys a single run or a sweep compares
   csv: Bool,                     // print a sweep's data for plotting, in place of its report
 }
   where sweep is none or empty is none, "--empty can't be used with --sweep",
     sweep is none or keys.is_empty(), "--key can't be used with --sweep",
     sweep is not none or runs is none, "--runs needs --sweep",
-    sweep is not none or last is none, "--last needs --sweep",
     sweep is not none or not csv, "--csv needs --sweep"
 
 Options is cli.Cli {
@@ -70,7 +71,7 @@ fn print_experiment(options: Options) {
     fail cli.invalid("tablelab", "--key must be 1 to {last_key}, the number of keys")
   }
 
-  trials = lab.run(experiment)
+  trials = lab.run(experiment, options.last else 0)
   io.write_stdout(report.render(experiment, trials, options.keys.map(key => Key(key))))
 }
 

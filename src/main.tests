@@ -190,7 +190,6 @@ test "a bad sweep is refused, with the option's name" with scenarios {
     ("--sweep 5% --empty 1/1000", "--empty can't be used with --sweep"),
     ("--sweep 5% --key 1", "--key can't be used with --sweep"),
     ("--runs 10", "--runs needs --sweep"),
-    ("--last 10", "--last needs --sweep"),
     ("--csv", "--csv needs --sweep"),
     ("--sweep 5% --runs 0", "--runs must be 1 to 10000"),
     ("--sweep 5% --runs 10001", "--runs must be 1 to 10000"),
@@ -259,5 +258,105 @@ test "so do the sweeps that have rare lines" with scenarios {
   )
   with_tool(() => {
     expect check_sweep_against_plain(plan, [nothing_empty]).any(line => line.starts_with(rare))
+  })
+}
+
+const winner_100: [u8] = embed "../test/golden/winner_100.txt"
+
+test "a whole report, with a winner and a route" with scenarios {
+  check_output("--slots 100 --empty 10% --seed 2 --key 90 --last 3", winner_100)
+}
+
+// Checks that --last adds THE WINNER with these lines, and changes nothing else.
+fn check_winner(arguments: Str, last: LastCount, lines: Str) {
+  with_tool(() => {
+    usual = run_command(arguments).stdout
+    expect usual.count("FUNNEL OCCUPANCY") == 1 and not usual.contains("WINNER")
+    expect run_command("{arguments} --last {last}") == CommandResult {
+      stdout: usual.replace("FUNNEL OCCUPANCY", "THE WINNER\n{lines}\n\nFUNNEL OCCUPANCY"),
+    }
+  })
+}
+
+test "the funnel wins a nearly full table" with scenarios {
+  check_winner("--slots 50000 --empty 1/2000 --seed 1001", 25, """
+    probes for               linear probing  double hashing  funnel hashing
+    the last 25, on average        18,990.2         1,172.3           529.0
+    The winner is funnel hashing.
+    """)
+}
+
+test "if there are fewer keys than --last, the label says how many" with scenarios {
+  check_winner("--slots 2000 --empty 10% --seed 1", 4294967295, """
+    probes for                  linear probing  double hashing  funnel hashing
+    the last 1,800, on average             4.9             2.5            20.9
+    The winner is double hashing.
+    """)
+}
+
+test "the winner is found before the means are rounded" with scenarios {
+  check_winner("--slots 300 --empty 3/4 --seed 9", 50, """
+    probes for               linear probing  double hashing  funnel hashing
+    the last 50, on average             1.1             1.1             4.9
+    The winner is linear probing.
+    """)
+}
+
+test "a shared lowest mean is a tie" with scenarios {
+  check_winner("--slots 300 --empty 3/4 --seed 10", 50, """
+    probes for               linear probing  double hashing  funnel hashing
+    the last 50, on average             1.2             1.2             5.2
+    It's a tie.
+    """)
+}
+
+test "a single key is a tie" with scenarios {
+  check_winner("--slots 1 --empty 0 --seed 1", 1, """
+    probes for              linear probing  double hashing  funnel hashing
+    the last 1, on average             1.0             1.0             1.0
+    It's a tie.
+    """)
+}
+
+test "the funnel has the lowest mean, but failed keys and doesn't win" with scenarios {
+  check_winner("--slots 500 --empty 0 --seed 13", 3, """
+    probes for              linear probing  double hashing  funnel hashing
+    the last 3, on average           237.7           269.7           181.0
+    The winner is linear probing.
+    """)
+}
+
+test "the funnel placed none of the last keys, so it has no mean" with scenarios {
+  check_winner("--slots 500 --empty 0 --seed 16", 3, """
+    probes for              linear probing  double hashing  funnel hashing
+    the last 3, on average           253.3           173.3               -
+    The winner is double hashing.
+    """)
+}
+
+test "the funnel failed a key, but shares the lowest mean" with scenarios {
+  check_winner("--slots 500 --empty 0 --seed 64", 2, """
+    probes for              linear probing  double hashing  funnel hashing
+    the last 2, on average           391.5           183.5           183.5
+    It's a tie.
+    """)
+}
+
+test "a single run's --last has a sweep's range, and allows no other option of a sweep"
+    with scenarios {
+  (arguments, reason) = each(
+    ("--last 0", "--last must be 1 to 4294967295"),
+    ("--last 4294967296", "--last must be 1 to 4294967295"),
+    ("--last 5 --csv", "--csv needs --sweep"),
+    ("--last 5 --runs 1", "--runs needs --sweep"),
+  )
+  with_tool(() => {
+    expect run_command("--slots 100 {arguments}") == refusal(reason)
+  })
+}
+
+test "the help says that --last serves a single run" with scenarios {
+  with_tool(() => {
+    expect run_command("--help").stdout.contains("With --last, a single run names its winner")
   })
 }

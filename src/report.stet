@@ -7,10 +7,13 @@ import ./lab { Trial }
 import ./means { Mean }
 import ./route_report
 import ./slots { Insertion, Key }
+import ./standing
+import ./sweep { Run }
 import ./tally { Total }
 
 const bar_width = 20
 
+// The report names a winner if the trials were asked to add up some of their last keys.
 pub fn render(experiment: Experiment, trials: [Trial], chosen_keys: [Key]) -> Text {
   var sections: List<Text> = [
     heading(experiment),
@@ -19,6 +22,7 @@ pub fn render(experiment: Experiment, trials: [Trial], chosen_keys: [Key]) -> Te
     histograms(trials),
     last_insertions(trials),
   ]
+  if trials[0].ending.chosen.length > 0 { sections.push(winner(experiment, trials)) }
   for trial in trials {
     if trial.table is :funnel(funnel) { sections.push(occupancy(funnel)) }
   }
@@ -114,6 +118,23 @@ fn last_insertions(trials: [Trial]) -> Text {
 fn cost(insertion: Insertion) -> Text {
   probes = insertion.probes.with_commas()
   if insertion.slot is none { "failed ({probes})" } else { probes }
+}
+
+// The figures are the ones that a sweep keeps of the same run.
+fn winner(experiment: Experiment, trials: [Trial]) -> Text {
+  run = Run.of(experiment.seed, trials)
+  last_keys = min(trials[0].ending.chosen.length, experiment.key_count())
+  means = run.outcomes.map(outcome => mean(outcome.last_placed))
+  rows: List<List<Text>> = [
+    titles("probes for", trials),
+    ["the last {last_keys.with_commas()}, on average"] + means,
+  ]
+  verdict = match standing.single_winner(run) {
+    some(method) => "The winner is {method.title}.\n"
+    none => "It's a tie.\n"
+  }
+
+  "THE WINNER\n" + unicode.format_table(rows, [:left, :right, :right, :right]) + verdict
 }
 
 fn occupancy(funnel: Funnel) -> Text {

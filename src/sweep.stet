@@ -101,7 +101,12 @@ fn run_once(experiment: Experiment, last_keys: LastCount) -> Run {
     }
   }
 
-  Run { seed: experiment.seed, outcomes: trials.map(trial => outcome_of(trial)) }
+  Run.of(experiment.seed, trials)
+}
+
+// Takes the trials that `lab.run` returned for the seed.
+pub fn Run.of(seed: u64, trials: [Trial]) -> Run {
+  Run { seed, outcomes: trials.map(trial => outcome_of(trial)) }
 }
 
 fn outcome_of(trial: Trial) -> Outcome {
