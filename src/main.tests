@@ -101,13 +101,15 @@ test "any small experiment can be reported" (size: u8, empty: Fraction, seed: u6
 }
 
 // Returns the report, after comparing its every line with the plain version's.
-fn check_against_plain(experiment: Experiment, chosen_keys: [Int]) -> Text {
+fn check_against_plain(experiment: Experiment, chosen_keys: [Int], last: Int? = none) -> Text {
   key_options = chosen_keys.map(key => " -k {key}").join("")
-  result =
-    run_command("-n {experiment.slots} -e {experiment.empty} -s {experiment.seed}{key_options}")
+  last_option = last.map(length => " --last {length}") else ""
+  result = run_command(
+    "-n {experiment.slots} -e {experiment.empty} -s {experiment.seed}{key_options}{last_option}"
+  )
   expect result.exit_code == 0 and result.stderr == ""
   expect plain_report.unpadded_lines(result.stdout)
-    == plain_report.expected_lines(experiment, chosen_keys)
+    == plain_report.expected_lines(experiment, chosen_keys, last)
   result.stdout
 }
 
@@ -358,5 +360,39 @@ test "a single run's --last has a sweep's range, and allows no other option of a
 test "the help says that --last serves a single run" with scenarios {
   with_tool(() => {
     expect run_command("--help").stdout.contains("With --last, a single run names its winner")
+  })
+}
+
+// Returns the row of last-key means that follows the heading.
+fn last_means(report: Str, heading: Str) -> Text {
+  section = report.cut_text(heading).1 else panic("the report has no {heading}")
+  plain_report.unpadded_lines(section).first_where(line => line.starts_with("the last "))
+    else panic("{heading} has no means")
+}
+
+fn check_winner_against_plain_and_sweep(experiment: Experiment, last: LastCount) {
+  report = check_against_plain(experiment, [], last)
+  one_run = run_command(
+    "-n {experiment.slots} --sweep {experiment.empty} -s {experiment.seed} --runs 1 --last {last}"
+  )
+  expect last_means(report, "THE WINNER") == last_means(one_run.stdout, "EMPTY")
+}
+
+test "a single run has a plain version's winner, and a sweep's means" (
+  slots: SmallSize,
+  empty: Fraction,
+  seed: u64,
+  last: LastCount,
+) with scenarios {
+  with_tool(() => check_winner_against_plain_and_sweep(Experiment { slots, empty, seed }, last))
+}
+
+// In these the funnel often fails keys, with a mean that's the lowest, shared, higher or missing.
+test "so do tiny full tables" with scenarios {
+  (slots, last) = (each(3, 5, 6), each(1, 2, 10))
+  with_tool(() => {
+    for seed in 1..=40 {
+      check_winner_against_plain_and_sweep(full(slots, u64(seed)), last)
+    }
   })
 }

@@ -20,7 +20,7 @@ pub fn unpadded_lines(report: Str) -> List<Text> {
 }
 
 // Returns the report's `unpadded_lines`.
-pub fn expected_lines(experiment: Experiment, chosen_keys: [Int]) -> List<Text> {
+pub fn expected_lines(experiment: Experiment, chosen_keys: [Int], last: Int?) -> List<Text> {
   (size, keys, hasher) = (experiment.slots, experiment.key_count(), Hasher(experiment.seed))
   layout = Layout(size, experiment.empty)
   runs = fill_all(experiment)
@@ -30,6 +30,7 @@ pub fn expected_lines(experiment: Experiment, chosen_keys: [Int]) -> List<Text> 
     "A probe is a look at one slot.",
   ]
   lines += summary(runs) + failures(runs) + histograms(runs) + last_insertions(runs, keys)
+  if last is some(length) { lines += winner(runs, length) }
   lines += occupancy(layout, runs[2])
   for key in chosen_keys {
     lines += walk(runs[0], key, 1) + walk(runs[1], key, double_step(hasher, Key(key), size))
@@ -193,6 +194,36 @@ fn last_insertions(runs: [Run], keys: Int) -> List<Text> {
 fn cost(attempt: Attempt) -> Text {
   count = attempt.looks.size.with_commas()
   if attempt.is_placed { count } else { "failed ({count})" }
+}
+
+fn winner(runs: [Run], length: Int) -> List<Text> {
+  means = runs.map(run => mean(placed(run.attempts.last_items(length))))
+  var best = lowest(runs, length)
+
+  // A method never wins a run in which it failed a key.
+  if best.size == 1 and best[0].has_failed() {
+    best = lowest(runs.filter(run => not run.has_failed()), length)
+  }
+
+  [
+    "THE WINNER",
+    "probes for linear probing double hashing funnel hashing",
+    "the last {runs[0].attempts.last_items(length).size.with_commas()}, on average {means.join(" ")}",
+    if best.size == 1 { "The winner is {best[0].title}." } else { "It's a tie." },
+  ]
+}
+
+fn Run.has_failed(self) -> Bool { @attempts.any(attempt => not attempt.is_placed) }
+
+fn Run.last_mean(self, length: Int) -> F64? {
+  last = placed(@attempts.last_items(length))
+  if last.is_empty() { none } else { F64(probes(last)) / F64(last.size) }
+}
+
+// Returns the runs that share the lowest mean for their last keys.
+fn lowest(runs: [Run], length: Int) -> List<Run> {
+  least = runs.filter_map(run => run.last_mean(length)).min()
+  runs.filter(run => run.last_mean(length) == least)
 }
 
 fn named_areas(layout: Layout) -> List<(Text, Area)> {

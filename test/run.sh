@@ -51,6 +51,18 @@ check_report 200 200
 "$PROGRAM" --slots 4294967295 --empty 0.99999999 --key 43 > out
 check_report 4294967295 43
 
+# With the most last keys, it gains the four lines of THE WINNER and a blank one, and that's all.
+"$PROGRAM" --slots 4294967295 --empty 0.99999999 --key 43 --last 4294967295 > with_last
+sed '/^THE WINNER$/,/^$/d' with_last | cmp - out
+[ "$(wc -l < with_last)" -eq "$(($(wc -l < out) + 5))" ]
+grep -q '^the last 43, on average  *1.0  *1.0  *1.0$' with_last
+
+# Over all the keys of a large full table, the means are the summary's.
+"$PROGRAM" --slots 20000000 --empty 0 --last 4294967295 > out
+means=$(awk '/^SUMMARY$/, /^$/ { if (NF == 7 && $3 != "mean") printf "  *%s", $5 }' out)
+grep -q "^the last 20,000,000, on average$means\$" out
+grep -q '^The winner is double hashing.$' out
+
 # Each run of a sweep has the figures that it has alone, where the last 1,000 keys are a stretch too.
 "$PROGRAM" --sweep 1/1000,0 --runs 2 --seed 7 --last 1000 --csv > data
 for empty in 1/1000 0; do
