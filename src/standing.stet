@@ -58,12 +58,30 @@ pub fn most_wins(runs: [Run]) -> Method? {
 // The winner of a run that's reported alone, or none for a tie. As in a sweep, a method that failed
 // a key can't win, but here it can tie.
 pub fn single_winner(run: Run) -> Method? {
+  claim if run.is_comparable() {
+    every method: Method {
+      (result == method) == (has_lowest_mean(run, method) and not shares_mean(run, method))
+    }
+  }
+
+  // A method never wins a run in which it failed a key.
+  claim if result is some(method) { run.outcome(method).failed_keys == 0 }
+
   best = try Method.all.first_where(method => is_winner(run, method))
   is_tied = Method.all.any(other => {
     other != best and have_same_mean(run.outcome(best).last_placed, run.outcome(other).last_placed)
   })
 
   if is_tied { none } else { best }
+}
+
+// Whether another method placed some of its last keys, and took just as many probes for each.
+spec fn shares_mean(run: Run, method: Method) -> Bool {
+  own = run.outcome(method).last_placed
+  any other: Method {
+    rival = run.outcome(other).last_placed
+    other != method and rival.keys > 0 and own.probes * rival.keys == rival.probes * own.keys
+  }
 }
 
 // This is exact. A total of no keys has no mean.
