@@ -10,8 +10,9 @@ cost. It feeds the same keys to three methods:
   random slots, and then the emptier of two buckets. If those are full too, the insertion fails.
 
 The report has a summary, any failed insertions, probe histograms, the cost of the last insertions,
-the occupancy of each level, and the routes of any keys that you choose. A sweep repeats the
-experiment over several fractions and seeds, to show how the cost grows as a table fills.
+the occupancy of each level, and the routes of any keys that you choose. With `--last`, it also names
+the winner. A sweep repeats the experiment over several fractions and seeds, to show how the cost
+grows as a table fills.
 
 ## Running it
 
@@ -35,7 +36,7 @@ That fills a million slots until a thousandth of them are left. Here's part of w
 | `-k`, `--key N` | A key whose routes to show. The keys are 1, 2, 3 and so on. It can be repeated | |
 | `--sweep FRACTIONS` | Runs a sweep of these fractions, each written as for `--empty`, with commas between them. It can't be used with `--empty` or `--key` | |
 | `--runs R` | How many seeds a sweep tries for each fraction, counting up from `--seed`. Up to 10000 | 10 |
-| `--last L` | How many of each run's last keys a sweep compares, up to 4294967295. If there are fewer keys, it takes them all | 10 |
+| `--last L` | How many last keys to compare, in a single run or a sweep, up to 4294967295. If there are fewer keys, it takes them all | 10 in a sweep. Without it, a single run names no winner |
 | `--csv` | Prints a sweep's data in place of its report | |
 
 Some things to try:
@@ -47,6 +48,23 @@ Some things to try:
 
 The default takes about a tenth of a second, and 100 million slots about 11 seconds. The three tables
 need a little over 12 bytes of memory for each slot.
+
+## The winner of a single run
+
+    tmp/tablelab --slots 50000 --empty 1/2000 --seed 1001 --last 25
+
+That adds one section to the report, with the means that a sweep of just this run would show:
+
+    THE WINNER
+    probes for               linear probing  double hashing  funnel hashing
+    the last 25, on average        18,990.2         1,172.3           529.0
+    The winner is funnel hashing.
+
+The lowest mean wins, compared before rounding. If it's shared, the last line is `It's a tie.`
+
+A method that failed any key never wins, since its mean leaves its failures out. If it alone has the
+lowest mean, the other two are compared instead. It can still tie, though a sweep would ignore it.
+Its mean is `-` if it placed none of the last keys.
 
 ## Sweeps
 
@@ -128,9 +146,13 @@ that each method has a key look at.
 - **A sweep's totals count each of a fraction's runs once, and failed keys never enter a mean.** The
   means of all keys and of the last keys are the placed keys' probes over their number, rounded half
   up.
-- **A method never wins a run in which it failed a key.** It wins just when it failed none, and its
-  exact last-key mean is below that of each other method that failed none. A method has "most wins"
-  just when it has more than each of the others.
+- **A method never wins a run in which it failed a key.** In a sweep, it wins just when it failed
+  none, and its exact last-key mean is below that of each other method that failed none. A single run
+  has the same rule, except that nobody wins if a method that failed a key has exactly that mean too.
+  A method has "most wins" just when it has more than each of the others.
+- **A single run's last-key means are those of a sweep of that one run.** With the same slots,
+  fraction, seed and `--last`, each method has as many placed last keys in both, and as many probes
+  for them.
 
 The compiler also checks that the program uses no clock and no random numbers.
 
@@ -145,8 +167,10 @@ The compiler also checks that the program uses no clock and no random numbers.
   averaged over 10, 100, 1,000 keys and so on.
 - All of the printing, including how means are written and the count of each level's keys. Every line
   of a single run's report is compared with a plain version of the lab (src/plain_report.tests) on
-  tables of up to 1,000 slots, and two whole reports are compared byte for byte. test/run.sh checks
+  tables of up to 1,000 slots, and three whole reports are compared byte for byte. test/run.sh checks
   that large ones add up.
+- That THE WINNER prints those means and that winner, and that `--last` changes nothing else in a
+  report. The section is compared with the plain version's, and with a sweep's row of means.
 - A sweep's theory, its best and worst runs, which run had the most probes, that each fraction is run
   and shown in its turn, and its report and CSV as they're printed. Both are compared with a plain
   version (src/plain_sweep.tests) on small tables, and five whole outputs byte for byte. That a sweep
