@@ -114,22 +114,21 @@ as all of its runs would.
 
 ## What's proved
 
-These hold for every run that finishes. They start from the options once they've been read, and are
-about the numbers before they're printed. "The textbook" is src/textbook.stet, which lists the slots
-that each method has a key look at.
+These hold for every run that finishes. They're about the experiment and the numbers that it gives.
+Getting your options to it, and its numbers onto the screen, is only tested.
 
 - **The comparison is fair.** Each method is run once, with exactly the slots that you asked for, the
-  same hash functions, and the keys 1, 2, 3 and so on, in that order. The slots to spare are the
-  fraction that you asked for, rounded down. The funnel's areas cover its slots with no gap or
+  same hash functions, and the keys 1, 2, 3 and so on, in that order. The number of slots to spare
+  is your fraction of the table, rounded down. The funnel's areas cover its slots with no gap or
   overlap, and no level is larger than the one above it.
 - **A funnel key goes past a level only if its bucket there is full.** If it stops at a level, it
   takes the first empty slot of its own bucket.
 - **No key is ever moved or overwritten.** An insertion puts its key in one empty slot, or fails and
   changes nothing. The finished table holds the keys that were counted as placed, once each, and no
   others.
-- **Probe counts are the textbook's.** In all three methods, a key takes the first empty slot on the
-  textbook's list, and its count is that slot's position. It fails only if every slot on its list is
-  taken, and then they're all counted.
+- **Probe counts are the textbook's.** Each method gives a key a list of slots to try, as
+  src/textbook.stet sets out. The key takes the first empty one, and its count is how many it tried,
+  including that one. It fails only if every slot on its list is taken, and then they're all counted.
 - **Linear probing and double hashing never fail a key.** Their lists reach every slot, whatever the
   table's size.
 - **Every key is counted once, as placed or as failed.** Only placed keys count toward a mean, a
@@ -141,15 +140,15 @@ that each method has a key look at.
   has the key's step, its last probe, and up to five of its first probes, with the keys that they
   found.
 - **Every run in a sweep is the one that the same slots, fraction and seed give alone.** A fraction
-  has one run for each seed, in order. Each keeps that run's placed and failed keys, its probes, its
-  most expensive key, and the probes of those of its last keys that were placed.
-- **A sweep's totals count each of a fraction's runs once, and failed keys never enter a mean.** The
-  means of all keys and of the last keys are the placed keys' probes over their number, rounded half
-  up.
-- **A method never wins a run in which it failed a key.** In a sweep, it wins just when it failed
-  none, and its exact last-key mean is below that of each other method that failed none. A single run
-  has the same rule, except that nobody wins if a method that failed a key has exactly that mean too.
-  A method has "most wins" just when it has more than each of the others.
+  has one run for each seed, in order. In it, each method places and fails as many keys as it would
+  alone, with the same probes for the placed keys and the last keys, and the same most expensive key.
+- **A sweep's totals count each of a fraction's runs once, and leave failed keys out of the means.**
+  The means of all keys and of the last keys are the placed keys' probes divided by their number,
+  rounded half up. The means of the best and worst runs, and those in the CSV, are only tested.
+- **A method never wins a run in which it failed a key.** Of the methods that failed none, the one
+  with the lowest last-key mean wins, compared before rounding. If two of them share it, nobody wins.
+  Outside a sweep, it's also a tie if a method that failed a key shares it. "Most wins" goes to the
+  method that won more runs than each of the others, if there is one.
 - **A single run's last-key means are those of a sweep of that one run.** With the same slots,
   fraction, seed and `--last`, each method has as many placed last keys in both, and as many probes
   for them.
@@ -163,8 +162,9 @@ The compiler also checks that the program uses no clock and no random numbers.
   or for a funnel that had no levels and failed many keys. The classic methods' means are compared
   with theory, and the funnel's sizes are tested on each side of where their formulas round.
 - That the order of the two-choice area's slots puts a key in the emptier bucket.
-- Reading the options, refusing a key that wasn't inserted, and that the last insertions are
-  averaged over 10, 100, 1,000 keys and so on.
+- Reading the options, filling in their defaults and passing them to the experiment or the sweep.
+- Refusing a key that wasn't inserted, and that the last insertions are averaged over 10, 100, 1,000
+  keys and so on.
 - All of the printing, including how means are written and the count of each level's keys. Every line
   of a single run's report is compared with a plain version of the lab (src/plain_report.tests) on
   tables of up to 1,000 slots, and three whole reports are compared byte for byte. test/run.sh checks
