@@ -35,3 +35,33 @@ None of these breaks a rule, but each could mislead a student.
 4. **A sweep can run other fractions than were meant.** `--sweep 1/10,000` runs 1/10 and `000`, which
    is a full table, though the report itself writes thousands that way. `--sweep 1% --sweep 2%` runs
    only 2%, though `--key` can be repeated. The headings show what was run. Should these be refused?
+
+## 2027-01-07, of 53cfc82
+**No bug found.** This one looked where the review above didn't.
+
+### What I tried
+- The hash, against answers that don't use it. At 11 sizes from 2 to 65,536, with thousands of seeds
+  each, linear probing matched Knuth's exact means, and neighboring seeds weren't correlated. Double
+  hashing (3 sizes) and the funnel (8 layouts) matched models that draw their choices at random. Two
+  results were 3 standard errors out, and neither came back with more seeds.
+- 89 printed layouts, against the paper's conditions as I remember them. Bucket sizes, the 3/4 ratio
+  and the least overflow all held. Many have fewer levels or more overflow, as NOTES.md says. There's
+  no copy of the paper here, so that check is still open.
+- A billion full slots, with `--last` and routes (7 minutes, 12 GB). The histograms, occupancy and
+  routes added up. Keys around 2^31 and up to 2^32 - 1 were only tried in small tables, from a test.
+- A reader that waits 70 s, a nonblocking pipe, a terminal, a file that's appended to or hits its size
+  limit, stop and continue, three signals while busy or blocked, and other locales and environments.
+- The examples in README.md and NOTES.md, and about 30 more ways to write a number or an option.
+  NOTES.md's "about one seed in nine" is nearer one in ten: 959 of the first 10,000.
+
+### For the owner to decide
+The four points above are still open. Neither of these breaks a rule.
+1. **Leaving more empty can make the funnel fail far more keys.** `--slots 1000 --sweep
+   0.3%,0.19%,0.1%,0 --runs 1000` fails 599, 1,062, 7 and 120 keys. So three spare slots do worse than
+   none, and 0.19% and 0.1% differ 150-fold though both are headed "999 keys, 1 to spare". Size does
+   it too: `--sweep 1/1000 --runs 1000` fails 7 keys with 1,000 slots, and 789 with 1,010. Each has its
+   own layout of whole buckets, which was decided, but a sweep doesn't show layouts, and a student may
+   read the jumps as the effect of fullness. Should the help or README.md warn of this?
+2. **A single run and its sweep can disagree on who won.** `--slots 500 --empty 0 --seed 64 --last 2`
+   says "It's a tie.", while `--slots 500 --sweep 0 --seed 64 --last 2 --runs 1` shows the same three
+   means and gives the win to double hashing. That's NOTES.md's second open question. Should they agree?
