@@ -324,7 +324,35 @@ test "the funnel has the lowest mean, but failed keys and doesn't win" with scen
   check_winner("--slots 500 --empty 0 --seed 13", 3, """
     probes for              linear probing  double hashing  funnel hashing
     the last 3, on average           237.7           269.7           181.0
+    Funnel hashing failed 2 keys in this run, so it can't win.
     The winner is linear probing.
+    """)
+}
+
+test "one failed key costs the funnel a run, and the section says so" with scenarios {
+  check_winner("--slots 10000 --empty 1/10000 --seed 1", 10, """
+    probes for               linear probing  double hashing  funnel hashing
+    the last 10, on average         2,168.5         1,174.0           514.4
+    Funnel hashing failed 1 key in this run, so it can't win.
+    The winner is double hashing.
+    """)
+}
+
+test "a method that failed a key is named even if its mean is the highest" with scenarios {
+  check_winner("--slots 64 --empty 5% --seed 7", 10, """
+    probes for               linear probing  double hashing  funnel hashing
+    the last 10, on average            10.1             8.9            45.3
+    Funnel hashing failed 1 key in this run, so it can't win.
+    The winner is double hashing.
+    """)
+}
+
+test "a method that failed a key is named when the other two tie" with scenarios {
+  check_winner("--slots 10 --empty 0 --seed 1", 1, """
+    probes for              linear probing  double hashing  funnel hashing
+    the last 1, on average             3.0             3.0               -
+    Funnel hashing failed 1 key in this run, so it can't win.
+    It's a tie.
     """)
 }
 
@@ -332,6 +360,7 @@ test "the funnel placed none of the last keys, so it has no mean" with scenarios
   check_winner("--slots 500 --empty 0 --seed 16", 3, """
     probes for              linear probing  double hashing  funnel hashing
     the last 3, on average           253.3           173.3               -
+    Funnel hashing failed 3 keys in this run, so it can't win.
     The winner is double hashing.
     """)
 }
@@ -340,6 +369,7 @@ test "the funnel failed a key, but shares the lowest mean" with scenarios {
   check_winner("--slots 500 --empty 0 --seed 64", 2, """
     probes for              linear probing  double hashing  funnel hashing
     the last 2, on average           391.5           183.5           183.5
+    Funnel hashing failed 1 key in this run, so it can't win.
     It's a tie.
     """)
 }
