@@ -426,3 +426,30 @@ test "so do tiny full tables" with scenarios {
     }
   })
 }
+
+// Returns the `unpadded_lines` between the heading and the next blank line.
+fn section(report: Str, heading: Str) -> List<Text> {
+  rest = report.cut_text("{heading}\n").1 else panic("the report has no {heading}")
+  plain_report.unpadded_lines(rest.cut_text("\n\n").0)
+}
+
+// The tables are full, so that failed keys are common, both among the last keys and before them.
+test "THE WINNER rules out just the methods that the summary shows failing a key" (
+  slots: SmallSize,
+  seed: u64,
+  last: LastCount,
+) with scenarios {
+  with_tool(() => {
+    report = run_command("-n {slots} -e 0 -s {seed} --last {last}").stdout
+    var expected = List<Text>()
+    for row in section(report, "SUMMARY")[1..] {
+      [name, kind, _, failed, ..] = row.words().list() else panic("a row has more columns")
+      if failed == "0" { continue }
+      noun = if failed == "1" { "key" } else { "keys" }
+      expected.push("{name} {kind} failed {failed} {noun} in this run, so it can't win.")
+    }
+
+    lines = section(report, "THE WINNER")
+    expect lines[2..lines.size - 1].map(line => line.lower_ascii()) == expected
+  })
+}

@@ -205,12 +205,19 @@ fn winner(runs: [Run], length: Int) -> List<Text> {
     best = lowest(runs.filter(run => not run.has_failed()), length)
   }
 
-  [
+  var lines: List<Text> = [
     "THE WINNER",
     "probes for linear probing double hashing funnel hashing",
     "the last {runs[0].attempts.last_items(length).size.with_commas()}, on average {means.join(" ")}",
-    if best.size == 1 { "The winner is {best[0].title}." } else { "It's a tie." },
   ]
+  for index, name in ["Linear probing", "Double hashing", "Funnel hashing"] {
+    failed = runs[index].attempts.count(attempt => not attempt.is_placed)
+    if failed > 0 {
+      lines.push("{name} failed {failed.with_noun("key")} in this run, so it can't win.")
+    }
+  }
+
+  lines + [if best.size == 1 { "The winner is {best[0].title}." } else { "It's a tie." }]
 }
 
 fn Run.has_failed(self) -> Bool { @attempts.any(attempt => not attempt.is_placed) }
