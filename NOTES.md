@@ -1,11 +1,7 @@
 # Notes
 
 ## Open questions about the spec
-1. **May a method that failed a key win a single run?** The ticket for `--last` gives the win to the
-   lowest mean, but rule 9 forbids that if the method failed a key, so rule 9 is kept. With `--slots
-   500 --empty 0 --seed 13 --last 3`, the funnel's 181.0 is the lowest, but it failed two of those
-   three keys, and the winner is linear probing, with 237.7.
-2. **Should a method that failed a key be able to tie a single run?** It can, as that ticket says, since
+1. **Should a method that failed a key be able to tie a single run?** It can, as that ticket says, since
    nobody wins a tie. A sweep ignores such a method, so the two can differ: `--slots 500 --empty 0
    --seed 64 --last 2` is a tie, but a sweep counts that run as a win for double hashing.
 
@@ -27,6 +23,7 @@
 11. The means in THE WINNER are those that a sweep of one run shows for the same slots, fraction, seed
     and `--last`.
 12. Adding `--last` changes nothing else in a report.
+13. THE WINNER names every method that failed a key, and no other, as unable to win.
 
 ## Other rules
 - **Decided: the funnel is the paper's whole construction,** with a small overflow area below the last

@@ -64,7 +64,12 @@ The lowest mean wins, compared before rounding. If it's shared, the last line is
 
 A method that failed any key never wins, since its mean leaves its failures out. If it alone has the
 lowest mean, the other two are compared instead. It can still tie, though a sweep would ignore it.
-Its mean is `-` if it placed none of the last keys.
+Its mean is `-` if it placed none of the last keys. Whatever its mean, it gets a line with the number
+of keys that it failed in the whole run, as with `--slots 10000 --empty 1/10000 --last 10`:
+
+    the last 10, on average         2,168.5         1,174.0           514.4
+    Funnel hashing failed 1 key in this run, so it can't win.
+    The winner is double hashing.
 
 ## Sweeps
 
@@ -169,8 +174,9 @@ The compiler also checks that the program uses no clock and no random numbers.
   of a single run's report is compared with a plain version of the lab (src/plain_report.tests) on
   tables of up to 1,000 slots, and three whole reports are compared byte for byte. test/run.sh checks
   that large ones add up.
-- That THE WINNER prints those means and that winner, and that `--last` changes nothing else in a
-  report. The section is compared with the plain version's, and with a sweep's row of means.
+- That THE WINNER prints those means and that winner, that it names just the methods that failed a
+  key as unable to win, and that `--last` changes nothing else in a report. The section is compared
+  with the plain version's, with the summary's failures, and with a sweep's row of means.
 - A sweep's theory, its best and worst runs, which run had the most probes, that each fraction is run
   and shown in its turn, and its report and CSV as they're printed. Both are compared with a plain
   version (src/plain_sweep.tests) on small tables, and five whole outputs byte for byte. That a sweep

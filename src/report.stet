@@ -3,7 +3,7 @@
 import unicode
 import ./experiment { Experiment }
 import ./funnel { Funnel }
-import ./lab { Trial }
+import ./lab { Method, Trial }
 import ./means { Mean }
 import ./route_report
 import ./slots { Insertion, Key }
@@ -129,12 +129,24 @@ fn winner(experiment: Experiment, trials: [Trial]) -> Text {
     titles("probes for", trials),
     ["the last {last_keys.with_commas()}, on average"] + means,
   ]
-  verdict = match standing.single_winner(run) {
+
+  "THE WINNER\n" + unicode.format_table(rows, [:left, :right, :right, :right]) + verdict(run)
+}
+
+// Says which methods can't win, since the means don't show that, and then which one did.
+fn verdict(run: Run) -> Text {
+  var text = ""
+  for method in Method.all {
+    failed_keys = run.outcome(method).failed_keys
+    if failed_keys == 0 { continue }
+    name = method.title[..1].upper_ascii() + method.title[1..]
+    text.add("{name} failed {failed_keys.with_noun("key")} in this run, so it can't win.\n")
+  }
+
+  text + match standing.single_winner(run) {
     some(method) => "The winner is {method.title}.\n"
     none => "It's a tie.\n"
   }
-
-  "THE WINNER\n" + unicode.format_table(rows, [:left, :right, :right, :right]) + verdict
 }
 
 fn occupancy(funnel: Funnel) -> Text {

@@ -24,3 +24,16 @@ test "an area that's nearly full or nearly empty doesn't look completely so" {
   expect gauge(999, 1000) == "###################."
   expect gauge(1000, 1000) == "####################"
 }
+
+// No real run has these failures, since only the funnel can fail a key.
+test "each method that failed a key has a line, in the order of the columns" {
+  outcomes = [1200, 0, 1].map(failed_keys => {
+    sweep.Outcome { placed: Total {}, last_placed: Total {}, failed_keys, worst: none }
+  })
+
+  expect verdict(Run { seed: 1, outcomes }).lines() == [
+    "Linear probing failed 1,200 keys in this run, so it can't win.",
+    "Funnel hashing failed 1 key in this run, so it can't win.",
+    "The winner is double hashing.",
+  ]
+}
