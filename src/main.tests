@@ -365,12 +365,12 @@ test "the funnel placed none of the last keys, so it has no mean" with scenarios
     """)
 }
 
-test "the funnel failed a key, but shares the lowest mean" with scenarios {
+test "the funnel shares the lowest mean, but failed a key and doesn't tie" with scenarios {
   check_winner("--slots 500 --empty 0 --seed 64", 2, """
     probes for              linear probing  double hashing  funnel hashing
     the last 2, on average           391.5           183.5           183.5
     Funnel hashing failed 1 key in this run, so it can't win.
-    It's a tie.
+    The winner is double hashing.
     """)
 }
 

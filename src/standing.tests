@@ -118,8 +118,8 @@ test "if a method that failed a key has the lowest mean, or none, the others are
   expect winner_alone(clean(500), clean(500), funnel) is none
 }
 
-test "a method that failed a key can tie a single run, by its mean and not its total" {
-  expect winner_alone(clean(500), clean(900), each(failing(500), half_placed(250))) is none
+test "a method that failed a key can't tie a single run, by its mean or by its total" {
+  expect winner_alone(clean(500), clean(900), each(failing(500), half_placed(250))) == :linear
   expect winner_alone(clean(500), clean(900), half_placed(each(251, 450, 500))) == :linear
 }
 
