@@ -406,9 +406,19 @@ fn check_winner_against_plain_and_sweep(experiment: Experiment, last: LastCount)
     "-n {experiment.slots} --sweep {experiment.empty} -s {experiment.seed} --runs 1 --last {last}"
   )
   expect last_means(report, "THE WINNER") == last_means(one_run.stdout, "EMPTY")
+
+  wins =
+    plain_report.unpadded_lines(one_run.stdout).first_where(line => line.starts_with("runs won"))
+  expect wins == match section(report, "THE WINNER").last() else "" {
+    "The winner is linear probing." => "runs won 1 0 0"
+    "The winner is double hashing." => "runs won 0 1 0"
+    "The winner is funnel hashing." => "runs won 0 0 1"
+    "It's a tie." => "runs won 0 0 0"
+    else => panic("THE WINNER ends with a verdict")
+  }
 }
 
-test "a single run has a plain version's winner, and a sweep's means" (
+test "a single run has a plain version's winner, and a sweep's means and winner" (
   slots: SmallSize,
   empty: Fraction,
   seed: u64,

@@ -198,13 +198,9 @@ fn cost(attempt: Attempt) -> Text {
 
 fn winner(runs: [Run], length: Int) -> List<Text> {
   means = runs.map(run => mean(placed(run.attempts.last_items(length))))
-  var best = lowest(runs, length)
 
-  // A method never wins a run in which it failed a key.
-  if best.size == 1 and best[0].has_failed() {
-    best = lowest(runs.filter(run => not run.has_failed()), length)
-  }
-
+  // A method that failed a key neither wins nor ties.
+  best = lowest(runs.filter(run => not run.has_failed()), length)
   var lines: List<Text> = [
     "THE WINNER",
     "probes for linear probing double hashing funnel hashing",

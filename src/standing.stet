@@ -1,7 +1,8 @@
 // Sums up the runs of one fraction, or a single run: how each method did, and which did best.
+import ./experiment { Experiment }
 import ./lab { Method }
 import ./means { Mean, is_mean_of }
-import ./sweep { Outcome, Run }
+import ./sweep { LastCount, Outcome, Run, Sweep }
 import ./tally { Total, Worst }
 
 // How one method did in all the runs. The means are of placed keys only.
@@ -73,6 +74,25 @@ pub fn single_winner(run: Run) -> Method? {
   })
 
   if is_tied { none } else { best }
+}
+
+// A single run names the winner that a sweep of that one run credits, and is a tie exactly when
+// that sweep credits nobody.
+pub proof fn single_winner_is_as_swept(experiment: Experiment, last_keys: LastCount) {
+  spec plan = Sweep { slots: experiment.slots, first_seed: experiment.seed, runs: 1, last_keys }
+  claim if plan.run_all(experiment.empty) returns runs {
+    if lab.run(experiment, last_keys) returns trials {
+      if Run.of(experiment.seed, trials) returns single {
+        most_wins(runs) == single_winner(single) and every method: Method {
+          runs_won(runs, method) == if single_winner(single) == method { 1 } else { 0 }
+        }
+      }
+    }
+  }
+
+  sweep.single_run_is_as_swept(experiment, last_keys, :linear)
+  sweep.single_run_is_as_swept(experiment, last_keys, :double)
+  sweep.single_run_is_as_swept(experiment, last_keys, :funnel)
 }
 
 // Whether another method placed some of its last keys, and took just as many probes for each.

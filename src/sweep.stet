@@ -61,14 +61,15 @@ pub proof fn runs_are_as_alone(sweep: Sweep, empty: Fraction, index: Size, metho
   }
 }
 
-// A single run with --last has the last-key totals, and so the means, of a sweep of that one run.
-// It's also comparable, as the claims about its winner suppose.
+// A single run with --last has the failures and the last-key totals, and so the means, of a sweep
+// of that one run. It's also comparable, as the claims about its winner suppose.
 pub proof fn single_run_is_as_swept(experiment: Experiment, last_keys: LastCount, method: Method) {
   spec sweep = Sweep { slots: experiment.slots, first_seed: experiment.seed, runs: 1, last_keys }
   claim if sweep.run_all(experiment.empty) returns runs {
     if lab.run(experiment, last_keys) returns trials {
       if Run.of(experiment.seed, trials) returns single {
         single.outcome(method).last_placed == runs[0].outcome(method).last_placed
+          and single.outcome(method).failed_keys == runs[0].outcome(method).failed_keys
           and single.is_comparable()
       }
     }
