@@ -1,9 +1,7 @@
 # Notes
 
 ## Open questions about the spec
-1. **Should a method that failed a key be able to tie a single run?** It can, as that ticket says, since
-   nobody wins a tie. A sweep ignores such a method, so the two can differ: `--slots 500 --empty 0
-   --seed 64 --last 2` is a tie, but a sweep counts that run as a win for double hashing.
+None.
 
 ## Rules that must always hold
 1. The comparison is fair: every method gets the same keys, in the same order, and exactly the number
@@ -24,6 +22,8 @@
     and `--last`.
 12. Adding `--last` changes nothing else in a report.
 13. THE WINNER names every method that failed a key, and no other, as unable to win.
+14. A single run names the winner that a sweep of that one run credits, and is a tie exactly when that
+    sweep credits nobody.
 
 ## Other rules
 - **Decided: the funnel is the paper's whole construction,** with a small overflow area below the last
@@ -57,13 +57,10 @@
 - The theory is the mean, over the last keys, of (1 + 1/d²)/2 for linear probing and 1/d for double
   hashing, where d is the fraction that's empty as the key arrives. It's `-` for the funnel, and if
   it's more than the number of slots. At a boundary it may go either way.
-- Of the methods that failed no key in a sweep's run, the one with the lowest last-key mean wins it,
-  compared before rounding. If two share the lowest, nobody wins. "Most wins" is `tie` unless one
+- Of the methods that failed no key in a run, the one with the lowest last-key mean wins it, compared
+  before rounding. If two of them share the lowest, nobody wins. "Most wins" is `tie` unless one
   method has more than each of the others.
-- With `--last`, a single run's report has THE WINNER, straight after THE LAST INSERTIONS. The lowest
-  last-key mean wins, compared before rounding, and it's a tie if that's shared. If the lowest belongs
-  only to a method that failed any key, the other two are compared instead. A method that placed none
-  of the last keys has `-` for its mean, and neither wins nor ties.
+- With `--last`, a single run's report has THE WINNER, straight after THE LAST INSERTIONS.
 - If keys in a sweep tie for the most probes, the lowest seed is shown, and then the lowest key.
 - A sweep prints each fraction's results as soon as it has them, and stops at the first that can't be
   written, with exit code 1.

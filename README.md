@@ -60,12 +60,12 @@ That adds one section to the report, with the means that a sweep of just this ru
     the last 25, on average        18,990.2         1,172.3           529.0
     The winner is funnel hashing.
 
-The lowest mean wins, compared before rounding. If it's shared, the last line is `It's a tie.`
+Of the methods that failed no key, the one with the lowest mean wins, compared before rounding. If
+two of them share it, the last line is `It's a tie.` A sweep has the same rule.
 
-A method that failed any key never wins, since its mean leaves its failures out. If it alone has the
-lowest mean, the other two are compared instead. It can still tie, though a sweep would ignore it.
-Its mean is `-` if it placed none of the last keys. Whatever its mean, it gets a line with the number
-of keys that it failed in the whole run, as with `--slots 10000 --empty 1/10000 --last 10`:
+A method that failed any key neither wins nor ties, since its mean leaves its failures out. Its mean
+is `-` if it placed none of the last keys. Whatever its mean, it gets a line with the number of keys
+that it failed in the whole run, as with `--slots 10000 --empty 1/10000 --last 10`:
 
     the last 10, on average         2,168.5         1,174.0           514.4
     Funnel hashing failed 1 key in this run, so it can't win.
@@ -152,11 +152,11 @@ Getting your options to it, and its numbers onto the screen, is only tested.
   rounded half up. The means of the best and worst runs, and those in the CSV, are only tested.
 - **A method never wins a run in which it failed a key.** Of the methods that failed none, the one
   with the lowest last-key mean wins, compared before rounding. If two of them share it, nobody wins.
-  Outside a sweep, it's also a tie if a method that failed a key shares it. "Most wins" goes to the
-  method that won more runs than each of the others, if there is one.
-- **A single run's last-key means are those of a sweep of that one run.** With the same slots,
-  fraction, seed and `--last`, each method has as many placed last keys in both, and as many probes
-  for them.
+  "Most wins" goes to the method that won more runs than each of the others, if there is one.
+- **A single run has the last-key means and the winner of a sweep of that one run.** With the same
+  slots, fraction, seed and `--last`, each method has as many failed keys in both, as many placed last
+  keys, and as many probes for those. The run's winner is the method that the sweep credits, and it's
+  a tie exactly when the sweep credits nobody.
 
 The compiler also checks that the program uses no clock and no random numbers.
 
@@ -176,7 +176,7 @@ The compiler also checks that the program uses no clock and no random numbers.
   that large ones add up.
 - That THE WINNER prints those means and that winner, that it names just the methods that failed a
   key as unable to win, and that `--last` changes nothing else in a report. The section is compared
-  with the plain version's, with the summary's failures, and with a sweep's row of means.
+  with the plain version's, with the summary's failures, and with a sweep's means and wins.
 - A sweep's theory, its best and worst runs, which run had the most probes, that each fraction is run
   and shown in its turn, and its report and CSV as they're printed. Both are compared with a plain
   version (src/plain_sweep.tests) on small tables, and five whole outputs byte for byte. That a sweep

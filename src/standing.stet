@@ -3,7 +3,7 @@ import ./experiment { Experiment }
 import ./lab { Method }
 import ./means { Mean, is_mean_of }
 import ./sweep { LastCount, Outcome, Run, Sweep }
-import ./tally { Total, Worst }
+import ./tally { Worst }
 
 // How one method did in all the runs. The means are of placed keys only.
 pub data Standing {
@@ -56,24 +56,16 @@ pub fn most_wins(runs: [Run]) -> Method? {
   })
 }
 
-// The winner of a run that's reported alone, or none for a tie. As in a sweep, a method that failed
-// a key can't win, but here it can tie.
+// The winner of a run that's reported alone, by a sweep's rule, or none for a tie.
 pub fn single_winner(run: Run) -> Method? {
   claim if run.is_comparable() {
-    every method: Method {
-      (result == method) == (has_lowest_mean(run, method) and not shares_mean(run, method))
-    }
+    every method: Method { (result == method) == has_lowest_mean(run, method) }
   }
 
   // A method never wins a run in which it failed a key.
   claim if result is some(method) { run.outcome(method).failed_keys == 0 }
 
-  best = try Method.all.first_where(method => is_winner(run, method))
-  is_tied = Method.all.any(other => {
-    other != best and have_same_mean(run.outcome(best).last_placed, run.outcome(other).last_placed)
-  })
-
-  if is_tied { none } else { best }
+  Method.all.first_where(method => is_winner(run, method))
 }
 
 // A single run names the winner that a sweep of that one run credits, and is a tie exactly when
@@ -93,20 +85,6 @@ pub proof fn single_winner_is_as_swept(experiment: Experiment, last_keys: LastCo
   sweep.single_run_is_as_swept(experiment, last_keys, :linear)
   sweep.single_run_is_as_swept(experiment, last_keys, :double)
   sweep.single_run_is_as_swept(experiment, last_keys, :funnel)
-}
-
-// Whether another method placed some of its last keys, and took just as many probes for each.
-spec fn shares_mean(run: Run, method: Method) -> Bool {
-  own = run.outcome(method).last_placed
-  any other: Method {
-    rival = run.outcome(other).last_placed
-    other != method and rival.keys > 0 and own.probes * rival.keys == rival.probes * own.keys
-  }
-}
-
-// This is exact. A total of no keys has no mean.
-fn have_same_mean(one: Total, other: Total) -> Bool {
-  one.keys > 0 and other.keys > 0 and i128(one.probes) * other.keys == i128(other.probes) * one.keys
 }
 
 fn wins(runs: [Run], method: Method) -> Size {

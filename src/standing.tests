@@ -1,3 +1,5 @@
+import ./tally { Total }
+
 // A trial of 200 keys, whose last 100 took these probes, and whose others took one each.
 fn clean(last_probes: Size) -> Outcome {
   Outcome {
@@ -125,6 +127,9 @@ test "a method that failed a key can't tie a single run, by its mean or by its t
 
 test "the largest table's means can be compared" {
   most = Total { keys: 4_294_967_295, probes: 4_294_967_295_000_000 }
-  expect have_same_mean(most, Total { keys: 4_294_967_294, probes: 4_294_967_294_000_000 })
-  expect not have_same_mean(most, Total { ..most, probes: most.probes + 1 })
+  low = Outcome { ..clean(0), placed: most, last_placed: most }
+  more = Total { ..most, probes: most.probes + 1 }
+  high = Outcome { ..low, placed: more, last_placed: more }
+  expect winner_alone(low, low, high) is none
+  expect winner_alone(high, low, high) == :double
 }
