@@ -211,6 +211,22 @@ test "a bad sweep is refused, with the option's name" with scenarios {
   })
 }
 
+test "a thousands comma doesn't turn one fraction into two" with scenarios {
+  with_tool(() => {
+    result = run_command("--slots 1000 --sweep {each("1/10,000", "05%", "1%,00.5,2%")}")
+    expect result.exit_code == 2 and result.stdout == "" and result.stderr.contains("--sweep")
+    expect result.stderr.contains("A comma always separates two fractions")
+    expect result.stderr.contains("none may begin with 0 and then another digit")
+  })
+}
+
+test "--empty may begin with 0 and then another digit" with scenarios {
+  with_tool(() => {
+    result = run_command("--slots 100 --empty 05%")
+    expect result.exit_code == 0 and result == run_command("--slots 100 --empty 5%")
+  })
+}
+
 test "the help shows a sweep, and the limits of its theory" with scenarios {
   with_tool(() => {
     help = run_command("--help").stdout
