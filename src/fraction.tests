@@ -56,3 +56,24 @@ test "a list keeps its fractions as typed, in order, with any repeats" {
 test "a list with a bad or blank fraction is refused" {
   expect FractionList.read(each("", ",", "5%,", ",5%", "5%,,1%", "5%, 1%", "5%,1", "5%;1%")) is none
 }
+
+test "a fraction with commas in its thousands is never read as other fractions" (
+  fraction: Fraction,
+) {
+  // The zeros make round numbers, which are the ones that a student writes.
+  zeros = each("", "0", "00", "000")
+  denominator = "{fraction.denominator}{zeros}".to_int() else return
+  typed = "{fraction.numerator.with_commas()}/{denominator.with_commas()}"
+  list = FractionList.read("{each("", "5%,")}{typed}{each("", ",5%")}")
+  expect (list is none) == typed.has(',')
+}
+
+test "a list takes what --empty does, unless it begins with 0 and then another digit" {
+  first = each("", "0", "1", "9", ".")
+  second = each("", "0", "1", "9", ".", "/", "%")
+  typed = first + second + each("", "0", "5", "%", "/500", "/05")
+  has_extra_zero = typed.starts_with("0") and typed.size > 1 and "0159".has(typed[1])
+  expected = if has_extra_zero { none } else { Fraction.read(typed) }
+  expect FractionList.read(typed).map(list => list.items[0].value) == expected
+  expect FractionList.read("0,{typed},0").map(list => list.items[1].value) == expected
+}
