@@ -50,8 +50,9 @@ None.
   other bad option. A report that can't be written gives exit code 1, and `--help` that can't gives
   101.
 - A sweep refuses, with exit code 2 and the option's name: a bad or blank fraction, which includes
-  one with a space beside it; `--empty` or `--key`; and `--runs` that would pass the largest seed,
-  even if it's the default 10. `--runs` and `--csv` are refused without `--sweep`.
+  one with a space beside it, or one that begins with 0 and then another digit, though `--empty` takes
+  that; `--empty` or `--key`; and `--runs` that would pass the largest seed, even if it's the
+  default 10. `--runs` and `--csv` are refused without `--sweep`.
 - A sweep's means pool the placed keys of all its runs, and round half up to one decimal. A mean of no
   keys is `-`, or blank in the CSV. The best and worst runs are among those that placed a last key.
 - The theory is the mean, over the last keys, of (1 + 1/d²)/2 for linear probing and 1/d for double

@@ -75,7 +75,11 @@ that it failed in the whole run, as with `--slots 10000 --empty 1/10000 --last 1
 
     tmp/tablelab --slots 50000 --sweep 10%,0.01,1/2000 --runs 4 --seed 1000
 
-That prints a table for each fraction, and then one that sets them side by side. It ends like this:
+A comma always separates two fractions, so write `1/10000` and not `1/10,000`. To catch that slip, a
+list is refused if any fraction in it begins with 0 and then another digit, such as `000` or `05%`.
+`0`, `0%`, `0.05` and `0/5` are fine, and `0,5%` is two fractions.
+
+The sweep prints a table for each fraction, and then one that sets them side by side. It ends like this:
 
     EMPTY 1/2000: 49,975 keys, 25 to spare
                              linear probing  double hashing  funnel hashing

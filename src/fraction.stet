@@ -29,11 +29,15 @@ pub FractionList is Shown {
 }
 
 pub FractionList is FromText {
-  misfit = "takes fractions with commas between them, and each {Fraction.misfit}"
+  misfit = "takes fractions with commas between them, and each {Fraction.misfit}. "
+    + "A comma always separates two fractions, so write 1/10000 and not 1/10,000, "
+    + "and none may begin with 0 and then another digit"
 
   fn read(text: Str) -> FractionList? {
     var items = List<TypedFraction>()
     for typed in text.split(',') {
+      // This catches the 000 in 1/10,000. The 500 in 1/2,500 is refused for being too large.
+      if typed.bytes is ['0', '0'..='9', ..] { return none }
       items.push(TypedFraction { text: typed, value: try Fraction.read(typed) })
     }
 

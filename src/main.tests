@@ -182,7 +182,8 @@ test "a sweep's data, with a run that placed no last key" with scenarios {
   check_output("--slots 5000 --sweep 0,2.5% --runs 2 --seed 2 --last 1 --csv", sweep_5000)
 }
 
-const bad_list = "--sweep takes fractions with commas between them, and each must be at least 0 and less than 1, written like 1/1000, 0.001 or 0.1%, with up to 16 digits in a number"
+const bad_list = "--sweep takes fractions with commas between them, and each must be at least 0 and less than 1, written like 1/1000, 0.001 or 0.1%, with up to 16 digits in a number. "
+  + "A comma always separates two fractions, so write 1/10000 and not 1/10,000, and none may begin with 0 and then another digit"
 
 test "a bad sweep is refused, with the option's name" with scenarios {
   (arguments, reason) = each(
