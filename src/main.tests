@@ -155,6 +155,7 @@ const sweep_100: [u8] = embed "../test/golden/sweep_100.txt"
 const sweep_500: [u8] = embed "../test/golden/sweep_500.txt"
 const sweep_1: [u8] = embed "../test/golden/sweep_1.txt"
 const sweep_5000: [u8] = embed "../test/golden/sweep_5000.csv"
+const sweep_200: [u8] = embed "../test/golden/sweep_200.csv"
 
 fn check_output(arguments: Str, expected: [u8]) {
   with_tool(() => {
@@ -182,6 +183,13 @@ test "a sweep's data, with a run that placed no last key" with scenarios {
   check_output("--slots 5000 --sweep 0,2.5% --runs 2 --seed 2 --last 1 --csv", sweep_5000)
 }
 
+test "a repeated --sweep runs every list, in order, with any repeats" with scenarios {
+  check_output(
+    "--slots 200 --sweep 10% --runs 1 --sweep 0,5%,0.05 --csv --sweep 0/5,10%",
+    sweep_200,
+  )
+}
+
 const bad_list = "--sweep takes fractions with commas between them, and each must be at least 0 and less than 1, written like 1/1000, 0.001 or 0.1%, with up to 16 digits in a number. "
   + "A comma always separates two fractions, so write 1/10000 and not 1/10,000, and none may begin with 0 and then another digit"
 
@@ -190,6 +198,8 @@ test "a bad sweep is refused, with the option's name" with scenarios {
     ("--sweep 5%,,1%", bad_list),
     ("--sweep 5%,100%", bad_list),
     ("--sweep=", bad_list),
+    ("--sweep x --sweep 2%", bad_list),
+    ("--sweep= --sweep 2%", bad_list),
     ("--sweep 5% --empty 1/1000", "--empty can't be used with --sweep"),
     ("--sweep 5% --key 1", "--key can't be used with --sweep"),
     ("--runs 10", "--runs needs --sweep"),
@@ -225,6 +235,25 @@ test "--empty may begin with 0 and then another digit" with scenarios {
   with_tool(() => {
     result = run_command("--slots 100 --empty 05%")
     expect result.exit_code == 0 and result == run_command("--slots 100 --empty 5%")
+  })
+}
+
+test "the help says that --sweep can be repeated" with scenarios {
+  with_tool(() => {
+    expect run_command("--help").stdout
+      .lines()
+      .any(line => line.starts_with("  --sweep ") and line.contains("can be repeated"))
+  })
+}
+
+test "an option that takes one value keeps the last that's given" with scenarios {
+  (earlier, last) = each(
+    ("-n x -e 1% -s 2 --last 0", "-n 50 -e 5% -s 3 --last 4"),
+    ("--runs 3", "-n 50 --sweep 5% --runs 2"),
+  )
+  with_tool(() => {
+    result = run_command("{earlier} {last}")
+    expect result.exit_code == 0 and result == run_command(last)
   })
 }
 
