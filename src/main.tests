@@ -265,6 +265,48 @@ test "the help shows a sweep, and the limits of its theory" with scenarios {
   })
 }
 
+table Spelling | typed: Str | is_valid: Bool {
+  zero         | "0"        | true
+  zero_percent | "0%"       | true
+  zero_fifths  | "0/5"      | true
+  decimal      | "0.05"     | true
+  percent      | "5%"       | true
+  half         | "1/2"      | true
+  padded       | "05%"      | false
+  blank        | ""         | false
+}
+
+// A fraction that either starts another --sweep, or follows a comma.
+data Entry { spelling: Spelling, starts_list: Bool }
+type Entries = List<Entry> where 1 <= it.size <= 8
+
+test "a sweep runs every fraction that's given, in order, or prints nothing" (entries: Entries)
+    with scenarios {
+  var lists = ""
+  for index, entry in entries {
+    lists += if index == 0 or entry.starts_list { " --sweep=" } else { "," }
+    lists += entry.spelling.typed
+  }
+
+  typed = entries.map(entry => "{entry.spelling.typed}")
+  (format, label) = each(("", "EMPTY "), (" --csv", "20,"))
+  with_tool(() => {
+    result = run_command("-n 20 --runs 1{format}{lists}")
+    expect result == run_command("-n 20 --runs 1{format} --sweep={typed.join(",")}")
+    if not entries.all(entry => entry.spelling.is_valid) {
+      expect result == refusal(bad_list)
+      return
+    }
+
+    // The report has a heading for each fraction, and the data has a line for each method too.
+    shown = result.stdout.lines().filter_map(line => line.strip_prefix(label))
+    copies = if format == "" { 1 } else { 3 }
+    expect result.exit_code == 0
+    expect shown.map(line => "{line.cut(':').0.cut(',').0}")
+      == typed.flat_map(text => List.filled(copies, text))
+  })
+}
+
 // Compares the report and the data with the plain version's, and returns the report's lines.
 fn check_sweep_against_plain(plan: Sweep, fractions: [Fraction]) -> List<Text> {
   command = "-n {plan.slots} -s {plan.first_seed} --runs {plan.runs} --last {plan.last_keys} "
