@@ -24,6 +24,7 @@ None.
 13. THE WINNER names every method that failed a key, and no other, as unable to win.
 14. A single run names the winner that a sweep of that one run credits, and is a tie exactly when that
     sweep credits nobody.
+15. A sweep runs every fraction that I gave, in order, or refuses before it prints anything.
 
 ## Other rules
 - **Decided: the funnel is the paper's whole construction,** with a small overflow area below the last
@@ -53,6 +54,7 @@ None.
   one with a space beside it, or one that begins with 0 and then another digit, though `--empty` takes
   that; `--empty` or `--key`; and `--runs` that would pass the largest seed, even if it's the
   default 10. `--runs` and `--csv` are refused without `--sweep`.
+- `--sweep` and `--key` can be repeated. For any other option, only the last value is read.
 - A sweep's means pool the placed keys of all its runs, and round half up to one decimal. A mean of no
   keys is `-`, or blank in the CSV. The best and worst runs are among those that placed a last key.
 - The theory is the mean, over the last keys, of (1 + 1/d²)/2 for linear probing and 1/d for double

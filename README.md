@@ -34,7 +34,7 @@ That fills a million slots until a thousandth of them are left. Here's part of w
 | `-e`, `--empty FRACTION` | How much is left empty, written like `1/1000`, `0.001` or `0.1%`, with up to 16 digits in a number | 1/1000 |
 | `-s`, `--seed N` | The hash functions. The same options always give the same report | 1 |
 | `-k`, `--key N` | A key whose routes to show. The keys are 1, 2, 3 and so on. It can be repeated | |
-| `--sweep FRACTIONS` | Runs a sweep of these fractions, each written as for `--empty`, with commas between them. It can't be used with `--empty` or `--key` | |
+| `--sweep FRACTIONS` | Runs a sweep of these fractions, each written as for `--empty`, with commas between them. None may begin with 0 and then another digit. It can be repeated, but can't be used with `--empty` or `--key` | |
 | `--runs R` | How many seeds a sweep tries for each fraction, counting up from `--seed`. Up to 10000 | 10 |
 | `--last L` | How many last keys to compare, in a single run or a sweep, up to 4294967295. If there are fewer keys, it takes them all | 10 in a sweep. Without it, a single run names no winner |
 | `--csv` | Prints a sweep's data in place of its report | |
@@ -79,7 +79,10 @@ A comma always separates two fractions, so write `1/10000` and not `1/10,000`. T
 list is refused if any fraction in it begins with 0 and then another digit, such as `000` or `05%`.
 `0`, `0%`, `0.05` and `0/5` are fine, and `0,5%` is two fractions.
 
-The sweep prints a table for each fraction, and then one that sets them side by side. It ends like this:
+`--sweep 1% --sweep 2%` is the same as `--sweep 1%,2%`. Every list is checked before any work is done.
+
+A sweep prints a table for each fraction, and then one that sets them side by side. The one of
+50,000 slots ends like this:
 
     EMPTY 1/2000: 49,975 keys, 25 to spare
                              linear probing  double hashing  funnel hashing
@@ -172,6 +175,7 @@ The compiler also checks that the program uses no clock and no random numbers.
   with theory, and the funnel's sizes are tested on each side of where their formulas round.
 - That the order of the two-choice area's slots puts a key in the emptier bucket.
 - Reading the options, filling in their defaults and passing them to the experiment or the sweep.
+- That a sweep runs every fraction that you gave, in order, or refuses before it prints anything.
 - Refusing a key that wasn't inserted, and that the last insertions are averaged over 10, 100, 1,000
   keys and so on.
 - All of the printing, including how means are written and the count of each level's keys. Every line

@@ -26,15 +26,15 @@ data Options {
   empty: Fraction?,              // how much to leave empty (1/1000 by default)
   seed: u64 = 1,                 // chooses the hash functions
   keys: List<Int>,               // show the routes of the Nth key
-  sweep: FractionList?,          // compare these fractions left empty, with commas between them
+  sweep: List<FractionList>,     // compare these fractions left empty, with commas between them
   runs: RunCount?,               // how many seeds a sweep tries, from --seed up, 10 by default
   last: LastCount?,              // how many last keys a single run or a sweep compares
   csv: Bool,                     // print a sweep's data for plotting, in place of its report
 }
-  where sweep is none or empty is none, "--empty can't be used with --sweep",
-    sweep is none or keys.is_empty(), "--key can't be used with --sweep",
-    sweep is not none or runs is none, "--runs needs --sweep",
-    sweep is not none or not csv, "--csv needs --sweep"
+  where sweep.is_empty() or empty is none, "--empty can't be used with --sweep",
+    sweep.is_empty() or keys.is_empty(), "--key can't be used with --sweep",
+    not sweep.is_empty() or runs is none, "--runs needs --sweep",
+    not sweep.is_empty() or not csv, "--csv needs --sweep"
 
 Options is cli.Cli {
   slots as "-n --slots",
@@ -51,8 +51,8 @@ Options is cli.Cli {
 fn main() -> u8 uses settings, Console, Exit.quit, Log, Stdout.write_unbuffered {
   options = cli.read<Options>("tablelab") catch e { return cli.report(e) }
   match options.sweep {
-    some(fractions) => print_sweep(options, fractions)
-    none => print_experiment(options)
+    [] => print_experiment(options)
+    else => print_sweep(options)
   } catch e {
     return match e {
       cli.Error(refusal) => cli.report(refusal)
@@ -75,16 +75,17 @@ fn print_experiment(options: Options) {
   io.write_stdout(report.render(experiment, trials, options.keys.map(key => Key(key))))
 }
 
-fn print_sweep(options: Options, fractions: FractionList) {
+fn print_sweep(options: Options) {
   (runs, last_keys) = (options.runs else default_runs, options.last else default_last)
   if not sweep.has_enough_seeds(options.seed, runs) {
     fail cli.invalid("tablelab", "--runs {runs} would pass the largest seed, {u64.max_value()}")
   }
 
   plan = Sweep { slots: options.slots, first_seed: options.seed, runs, last_keys }
+  fractions = options.sweep.flat_map(list => list.items)
   if options.csv {
-    sweep_csv.write(plan, fractions.items, text => io.write_stdout(text))
+    sweep_csv.write(plan, fractions, text => io.write_stdout(text))
   } else {
-    sweep_report.write(plan, fractions.items, text => io.write_stdout(text))
+    sweep_report.write(plan, fractions, text => io.write_stdout(text))
   }
 }
