@@ -262,6 +262,7 @@ test "the help shows a sweep, and the limits of its theory" with scenarios {
     help = run_command("--help").stdout
     expect help.contains("--sweep 10%,0.01,1/2000")
     expect help.contains("is for large tables, and overstates linear probing in nearly full ones")
+    expect help.contains("overstates double hashing too when very few slots are spare")
   })
 }
 
