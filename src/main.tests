@@ -238,6 +238,29 @@ test "--empty may begin with 0 and then another digit" with scenarios {
   })
 }
 
+// Returns a mean for each method, from the row of a sweep's report that has this label.
+fn row_means(report: Str, label: Str) -> List<F64?> {
+  cells = plain_report.unpadded_lines(report).filter_map(line => line.strip_prefix(label))[0]
+  cells.words().map(cell => cell.replace(",", "").to_float())
+}
+
+test "the help warns of each method whose theory is far above what's measured" with scenarios {
+  empty = each("1/2", "10%", "5%", "1%", "0")
+  with_tool(() => {
+    help = run_command("--help").stdout
+    report = run_command("--slots 500 --sweep {empty} --runs 100").stdout
+    (measured, theory) =
+      (row_means(report, "the last 10, on average"), row_means(report, "in theory"))
+    for index, method in lab.Method.all {
+      (some(actual), some(predicted)) = (measured[index], theory[index]) else continue
+      if predicted > 1.2 * actual { expect help.contains("overstates {method.title}") }
+
+      // The help has no warning that the theory can be too low.
+      expect predicted > 0.8 * actual
+    }
+  })
+}
+
 test "the help says that --sweep can be repeated" with scenarios {
   with_tool(() => {
     expect run_command("--help").stdout
