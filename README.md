@@ -108,7 +108,10 @@ A sweep prints a table for each fraction, and then one that sets them side by si
   means of their own. A mean of no keys is `-`.
 - **The theory** is the last keys' mean of (1 + 1/d²)/2 for linear probing and 1/d for double hashing,
   where d is the fraction that's empty as a key arrives. It's for large tables, and overstates linear
-  probing in nearly full ones. It's `-` for the funnel, and where it's more than the number of slots.
+  probing in nearly full ones. It overstates double hashing too when very few slots are spare:
+  `--slots 100000 --sweep 0 --runs 400` measures 20,202.5 against 29,289.7 in theory, and with 10 slots
+  to spare it's 6,289.6 against 6,687.7. The theory is `-` for the funnel, and where it's more than
+  the number of slots.
 - **A run is won** by the method with the lowest last-key mean, before rounding, among those that
   failed no key in that run. If two share the lowest, nobody wins.
 - **The most probes** come with a seed and a key, so you can follow that key in a run of its own:

@@ -21,6 +21,7 @@ const default_last = 10
 // To see how the cost grows as a table fills, try a sweep:
 // tablelab --slots 50000 --sweep 10%,0.01,1/2000 --runs 4
 // A sweep's theory is for large tables, and overstates linear probing in nearly full ones.
+// It overstates double hashing too when very few slots are spare.
 data Options {
   slots: SlotCount = 1_000_000,  // the size of each table
   empty: Fraction?,              // how much to leave empty (1/1000 by default)

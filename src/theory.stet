@@ -1,5 +1,5 @@
 // What the classic formulas predict for the last keys. They're for large tables, and overstate
-// linear probing in nearly full ones.
+// linear probing in nearly full ones, and double hashing too when very few slots are spare.
 import ./experiment { SlotCount }
 import ./lab { Method }
 import ./means { Mean }
