@@ -261,6 +261,15 @@ test "the help warns of each method whose theory is far above what's measured" w
   })
 }
 
+test "the help says why a small funnel may fail more keys with more room" with scenarios {
+  with_tool(() => {
+    help = run_command("--help").stdout.lines().join(" ")
+    expect help.contains("laid out afresh for each size and fraction, in whole buckets")
+    expect help.contains("a small table may fail more keys with more room")
+    expect help.contains("A single run shows the layout")
+  })
+}
+
 test "the help says that --sweep can be repeated" with scenarios {
   with_tool(() => {
     expect run_command("--help").stdout
