@@ -86,6 +86,24 @@ tail -n 1 data | grep -q '^100,5%,5,18446744073709551615,funnel hashing,'
 "$PROGRAM" --slots 4294967295 --sweep 0.99999999 --runs 2 --last 4294967295 > out
 grep -q '^the last 43, on average  *1.0  *1.0  *1.0$' out
 
+# README.md and NOTES.md quote these figures, so correct them there if they ever change.
+"$PROGRAM" --slots 1000 --sweep 0.3%,0.19%,0.1%,0 --runs 1000 > out
+[ "$(awk '/^failed keys/ { printf "%s ", $5 }' out)" = "599 1,062 7 120 " ]
+
+"$PROGRAM" --slots 1000 --empty 0.19% > out
+grep -q '^level 1  *13 x 19 ' out
+[ "$(grep -c '^two-choice overflow' out)" -eq 0 ]
+"$PROGRAM" --slots 1000 --empty 0.1% > out
+grep -q '^level 1  *13 x 20 ' out
+grep -q '^two-choice overflow' out
+
+"$PROGRAM" --slots 100 --sweep 5% --runs 10000 --csv > data
+[ "$(awk -F , 'NR > 1 && $7 > 0' data | wc -l)" -eq 959 ]
+
+"$PROGRAM" --slots 100000 --sweep 0,1/10000 --runs 400 > out
+[ "$(awk '/^the last 10,|^  in theory/ { printf "%s ", $(NF - 1) }' out)" \
+  = "20,202.5 29,289.7 6,289.6 6,687.7 " ]
+
 # Output that can't be written gives exit code 1.
 if [ -w /dev/full ]; then
   for options in "" "--sweep 5%" "--sweep 5% --csv"; do
