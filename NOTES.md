@@ -32,7 +32,7 @@ None.
   Without Reordering" (2025). Nobody has yet checked the constants against a copy of it.
 - **Decided: levels hold whole buckets, though a small table may then fail keys with room to spare.**
   What's left goes to the overflow, which can be larger than the paper allows. `--slots 100 --empty
-  5%` fails a key with about one seed in nine, and a table of 6 slots or fewer is all overflow.
+  5%` fails a key with 959 of the first 10,000 seeds, and a table of 6 slots or fewer is all overflow.
 - **Decided: `--slots` isn't limited by memory.** The largest size needs over 50 GB. If the system
   refuses the memory, the exit code is 102, but it may also grant it and kill the program later.
 - **Decided: the keys are 1, 2, 3 and so on,** inserted in that order and scattered by a seeded hash.

@@ -118,6 +118,17 @@ A sweep prints a table for each fraction, and then one that sets them side by si
 
       tmp/tablelab --slots 50000 --empty 1/2000 --seed 1001 --key 49971
 
+The funnel is laid out afresh for each size and fraction, in whole buckets, so a small table may fail
+more keys with more room:
+
+    tmp/tablelab --slots 1000 --sweep 0.3%,0.19%,0.1%,0 --runs 1000
+
+That fails 599, 1,062, 7 and 120 keys. The middle two both have one slot to spare, but 0.19% has
+buckets of 19 slots and no two-choice overflow, while 0.1% has buckets of 20 and both overflow areas.
+A single run shows the layout, under FUNNEL OCCUPANCY:
+
+    tmp/tablelab --slots 1000 --empty 0.19%
+
 With `--csv` there's a line for each fraction, seed and method, for plotting. Every probe figure covers
 placed keys only, and `last_mean` is blank if no last key was placed.
 

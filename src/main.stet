@@ -22,6 +22,8 @@ const default_last = 10
 // tablelab --slots 50000 --sweep 10%,0.01,1/2000 --runs 4
 // A sweep's theory is for large tables, and overstates linear probing in nearly full ones.
 // It overstates double hashing too when very few slots are spare.
+// The funnel is laid out afresh for each size and fraction, in whole buckets, so a small table may
+// fail more keys with more room. A single run shows the layout.
 data Options {
   slots: SlotCount = 1_000_000,  // the size of each table
   empty: Fraction?,              // how much to leave empty (1/1000 by default)
