@@ -33,7 +33,6 @@ pub fn prime_factors(number: SlotCount) -> List<u32> {
 
   if rest > 1 {
     proof rest_is_prime(rest, candidate)
-    proof divide_rest(factors + [u32(rest)], number, rest, u32(rest))
     factors.push(u32(rest))
   }
 
