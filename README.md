@@ -75,14 +75,7 @@ that it failed in the whole run, as with `--slots 10000 --empty 1/10000 --last 1
 
     tmp/tablelab --slots 50000 --sweep 10%,0.01,1/2000 --runs 4 --seed 1000
 
-A comma always separates two fractions, so write `1/10000` and not `1/10,000`. To catch that slip, a
-list is refused if any fraction in it begins with 0 and then another digit, such as `000` or `05%`.
-`0`, `0%`, `0.05` and `0/5` are fine, and `0,5%` is two fractions.
-
-`--sweep 1% --sweep 2%` is the same as `--sweep 1%,2%`. Every list is checked before any work is done.
-
-A sweep prints a table for each fraction, and then one that sets them side by side. The one of
-50,000 slots ends like this:
+That prints a table for each fraction, and then one that sets them side by side. It ends like this:
 
     EMPTY 1/2000: 49,975 keys, 25 to spare
                              linear probing  double hashing  funnel hashing
@@ -117,6 +110,12 @@ A sweep prints a table for each fraction, and then one that sets them side by si
 - **The most probes** come with a seed and a key, so you can follow that key in a run of its own:
 
       tmp/tablelab --slots 50000 --empty 1/2000 --seed 1001 --key 49971
+
+A comma always separates two fractions, so write `1/10000` and not `1/10,000`. To catch that slip, a
+list is refused if any fraction in it begins with 0 and then another digit, such as `000` or `05%`.
+`0`, `0%`, `0.05` and `0/5` are fine, and `0,5%` is two fractions.
+
+`--sweep 1% --sweep 2%` is the same as `--sweep 1%,2%`. Every list is checked before any work is done.
 
 The funnel is laid out afresh for each size and fraction, in whole buckets, so a small table may fail
 more keys with more room:
@@ -201,7 +200,7 @@ The compiler also checks that the program uses no clock and no random numbers.
   with the plain version's, with the summary's failures, and with a sweep's means and wins.
 - A sweep's theory, its best and worst runs, which run had the most probes, that each fraction is run
   and shown in its turn, and its report and CSV as they're printed. Both are compared with a plain
-  version (src/plain_sweep.tests) on small tables, and five whole outputs byte for byte. That a sweep
+  version (src/plain_sweep.tests) on small tables, and six whole outputs byte for byte. That a sweep
   holds only one run's tables at a time was measured by hand.
 - That the same options give the same report.
 - That the program finishes and doesn't panic. As a route is found, it's checked never to pass an

@@ -240,7 +240,7 @@ test "--empty may begin with 0 and then another digit" with scenarios {
 
 // Returns a mean for each method, from the row of a sweep's report that has this label.
 fn row_means(report: Str, label: Str) -> List<F64?> {
-  cells = plain_report.unpadded_lines(report).filter_map(line => line.strip_prefix(label))[0]
+  cells = row(plain_report.unpadded_lines(report), label).trim_prefix(label)
   cells.words().map(cell => cell.replace(",", "").to_float())
 }
 
@@ -514,11 +514,15 @@ test "the help says that --last serves a single run" with scenarios {
   })
 }
 
-// Returns the row of last-key means that follows the heading.
-fn last_means(report: Str, heading: Str) -> Text {
-  section = report.cut_text(heading).1 else panic("the report has no {heading}")
-  plain_report.unpadded_lines(section).first_where(line => line.starts_with("the last "))
-    else panic("{heading} has no means")
+// Returns the `unpadded_lines` between the heading and the next blank line.
+fn section(report: Str, heading: Str) -> List<Text> {
+  rest = report.cut_text("{heading}\n").1 else panic("the report has no {heading}")
+  plain_report.unpadded_lines(rest.cut_text("\n\n").0)
+}
+
+// Returns the first of the lines that has this label.
+fn row(lines: [Text], label: Str) -> Text {
+  lines.first_where(line => line.starts_with(label)) else panic("no row begins with {label}")
 }
 
 fn check_winner_against_plain_and_sweep(experiment: Experiment, last: LastCount) {
@@ -526,11 +530,9 @@ fn check_winner_against_plain_and_sweep(experiment: Experiment, last: LastCount)
   one_run = run_command(
     "-n {experiment.slots} --sweep {experiment.empty} -s {experiment.seed} --runs 1 --last {last}"
   )
-  expect last_means(report, "THE WINNER") == last_means(one_run.stdout, "EMPTY")
-
-  wins =
-    plain_report.unpadded_lines(one_run.stdout).first_where(line => line.starts_with("runs won"))
-  expect wins == match section(report, "THE WINNER").last() else "" {
+  (alone, swept) = (section(report, "THE WINNER"), plain_report.unpadded_lines(one_run.stdout))
+  expect row(alone, "the last ") == row(swept, "the last ")
+  expect row(swept, "runs won") == match alone[alone.size - 1] {
     "The winner is linear probing." => "runs won 1 0 0"
     "The winner is double hashing." => "runs won 0 1 0"
     "The winner is funnel hashing." => "runs won 0 0 1"
@@ -558,12 +560,6 @@ test "so do tiny full tables" with scenarios {
   })
 }
 
-// Returns the `unpadded_lines` between the heading and the next blank line.
-fn section(report: Str, heading: Str) -> List<Text> {
-  rest = report.cut_text("{heading}\n").1 else panic("the report has no {heading}")
-  plain_report.unpadded_lines(rest.cut_text("\n\n").0)
-}
-
 // The tables are full, so that failed keys are common, both among the last keys and before them.
 test "THE WINNER rules out just the methods that the summary shows failing a key" (
   slots: SmallSize,
@@ -573,8 +569,8 @@ test "THE WINNER rules out just the methods that the summary shows failing a key
   with_tool(() => {
     report = run_command("-n {slots} -e 0 -s {seed} --last {last}").stdout
     var expected = List<Text>()
-    for row in section(report, "SUMMARY")[1..] {
-      [name, kind, _, failed, ..] = row.words().list() else panic("a row has more columns")
+    for line in section(report, "SUMMARY")[1..] {
+      [name, kind, _, failed, ..] = line.words().list() else panic("a row has more columns")
       if failed == "0" { continue }
       noun = if failed == "1" { "key" } else { "keys" }
       expected.push("{name} {kind} failed {failed} {noun} in this run, so it can't win.")
