@@ -3,7 +3,12 @@ import server/scenarios { CommandResult, run_command }
 import ./plain_report
 import ./plain_sweep
 
-fn with_tool(scene: fn()) { scenarios.run(main, autostart: false, scene) }
+pub fn with_tool(scene: fn()) { scenarios.run(main, autostart: false, scene) }
+
+// Returns the first of the lines that has this label.
+pub fn row(lines: [Text], label: Str) -> Text {
+  lines.first_where(line => line.starts_with(label)) else panic("no row begins with {label}")
+}
 
 test "the size and the fraction left empty decide the number of keys" with scenarios {
   with_tool(() => {
@@ -238,46 +243,6 @@ test "--empty may begin with 0 and then another digit" with scenarios {
   })
 }
 
-// Returns a mean for each method, from the row of a sweep's report that has this label.
-fn row_means(report: Str, label: Str) -> List<F64?> {
-  cells = row(plain_report.unpadded_lines(report), label).trim_prefix(label)
-  cells.words().map(cell => cell.replace(",", "").to_float())
-}
-
-test "the help warns of each method whose theory is far above what's measured" with scenarios {
-  empty = each("1/2", "10%", "5%", "1%", "0")
-  with_tool(() => {
-    help = run_command("--help").stdout
-    report = run_command("--slots 500 --sweep {empty} --runs 100").stdout
-    (measured, theory) =
-      (row_means(report, "the last 10, on average"), row_means(report, "in theory"))
-    for index, method in lab.Method.all {
-      (some(actual), some(predicted)) = (measured[index], theory[index]) else continue
-      if predicted > 1.2 * actual { expect help.contains("overstates {method.title}") }
-
-      // The help has no warning that the theory can be too low.
-      expect predicted > 0.8 * actual
-    }
-  })
-}
-
-test "the help says why a small funnel may fail more keys with more room" with scenarios {
-  with_tool(() => {
-    help = run_command("--help").stdout.lines().join(" ")
-    expect help.contains("laid out afresh for each size and fraction, in whole buckets")
-    expect help.contains("a small table may fail more keys with more room")
-    expect help.contains("A single run shows the layout")
-  })
-}
-
-test "the help says that --sweep can be repeated" with scenarios {
-  with_tool(() => {
-    expect run_command("--help").stdout
-      .lines()
-      .any(line => line.starts_with("  --sweep ") and line.contains("can be repeated"))
-  })
-}
-
 test "an option that takes one value keeps the last that's given" with scenarios {
   (earlier, last) = each(
     ("-n x -e 1% -s 2 --last 0", "-n 50 -e 5% -s 3 --last 4"),
@@ -286,15 +251,6 @@ test "an option that takes one value keeps the last that's given" with scenarios
   with_tool(() => {
     result = run_command("{earlier} {last}")
     expect result.exit_code == 0 and result == run_command(last)
-  })
-}
-
-test "the help shows a sweep, and the limits of its theory" with scenarios {
-  with_tool(() => {
-    help = run_command("--help").stdout
-    expect help.contains("--sweep 10%,0.01,1/2000")
-    expect help.contains("is for large tables, and overstates linear probing in nearly full ones")
-    expect help.contains("overstates double hashing too when very few slots are spare")
   })
 }
 
@@ -508,21 +464,10 @@ test "a single run's --last has a sweep's range, and allows no other option of a
   })
 }
 
-test "the help says that --last serves a single run" with scenarios {
-  with_tool(() => {
-    expect run_command("--help").stdout.contains("With --last, a single run names its winner")
-  })
-}
-
 // Returns the `unpadded_lines` between the heading and the next blank line.
 fn section(report: Str, heading: Str) -> List<Text> {
   rest = report.cut_text("{heading}\n").1 else panic("the report has no {heading}")
   plain_report.unpadded_lines(rest.cut_text("\n\n").0)
-}
-
-// Returns the first of the lines that has this label.
-fn row(lines: [Text], label: Str) -> Text {
-  lines.first_where(line => line.starts_with(label)) else panic("no row begins with {label}")
 }
 
 fn check_winner_against_plain_and_sweep(experiment: Experiment, last: LastCount) {
