@@ -1,9 +1,24 @@
 // These tests run the real main on a simulated machine.
 import server/scenarios { CommandResult, run_command }
 import ./plain_report
-import ./plain_sweep
+
+// Ties and failed keys are common in tables this small.
+pub type SmallSize = Int where 1 <= it <= 120
+
+pub const nothing_empty = Fraction { numerator: 0, denominator: 1 }
+
+pub fn full(slots: SlotCount, seed: u64) -> Experiment {
+  Experiment { slots, empty: nothing_empty, seed }
+}
 
 pub fn with_tool(scene: fn()) { scenarios.run(main, autostart: false, scene) }
+
+// Checks that the command succeeds, and prints exactly this.
+pub fn check_output(arguments: Str, expected: [u8]) {
+  with_tool(() => {
+    expect run_command(arguments) == CommandResult { stdout: expected.utf8_lossy() }
+  })
+}
 
 // Returns the first of the lines that has this label.
 pub fn row(lines: [Text], label: Str) -> Text {
@@ -106,10 +121,6 @@ test "so does a full table's, with the routes of its last keys" (size: u8, seed:
   with_tool(() => { _ = check_against_plain(full(slots, seed), last_keys(slots)) })
 }
 
-fn full(slots: SlotCount, seed: u64) -> Experiment {
-  Experiment { slots, empty: Fraction { numerator: 0, denominator: 1 }, seed }
-}
-
 fn last_keys(count: Int) -> List<Int> { List.filled_by(min(count, 30), index => count - index) }
 
 // Small tables seldom have these lines.
@@ -122,90 +133,6 @@ test "so do the reports that have rare lines" with scenarios {
   with_tool(() => {
     report = check_against_plain(full(slots, seed), last_keys(slots))
     expect plain_report.unpadded_lines(report).any(line => line.contains(rare))
-  })
-}
-
-const sweep_50000: [u8] = embed "../test/golden/sweep_50000.txt"
-const sweep_100: [u8] = embed "../test/golden/sweep_100.txt"
-const sweep_500: [u8] = embed "../test/golden/sweep_500.txt"
-const sweep_1: [u8] = embed "../test/golden/sweep_1.txt"
-const sweep_5000: [u8] = embed "../test/golden/sweep_5000.csv"
-const sweep_200: [u8] = embed "../test/golden/sweep_200.csv"
-
-fn check_output(arguments: Str, expected: [u8]) {
-  with_tool(() => {
-    expect run_command(arguments) == CommandResult { stdout: expected.utf8_lossy() }
-  })
-}
-
-test "a sweep in which the funnel overtakes double hashing" with scenarios {
-  check_output("--slots 50000 --sweep 10%,0.01,1/2000 --runs 4 --seed 1000", sweep_50000)
-}
-
-test "a sweep with the default runs and last keys, and a repeated fraction" with scenarios {
-  check_output("--slots 100 --sweep 5%,1/2,5%", sweep_100)
-}
-
-test "a sweep in which the funnel is cheapest, but fails keys and wins nothing" with scenarios {
-  check_output("--slots 500 --sweep 0 --runs 4 --seed 13 --last 3", sweep_500)
-}
-
-test "a sweep of one key, with the largest seed" with scenarios {
-  check_output("--slots 1 --sweep 0 --runs 1 --seed 18446744073709551615", sweep_1)
-}
-
-test "a sweep's data, with a run that placed no last key" with scenarios {
-  check_output("--slots 5000 --sweep 0,2.5% --runs 2 --seed 2 --last 1 --csv", sweep_5000)
-}
-
-test "a repeated --sweep runs every list, in order, with any repeats" with scenarios {
-  check_output(
-    "--slots 200 --sweep 10% --runs 1 --sweep 0,5%,0.05 --csv --sweep 0/5,10%",
-    sweep_200,
-  )
-}
-
-// Compares the report and the data with the plain version's, and returns the report's lines.
-fn check_sweep_against_plain(plan: Sweep, fractions: [Fraction]) -> List<Text> {
-  command = "-n {plan.slots} -s {plan.first_seed} --runs {plan.runs} --last {plan.last_keys} "
-    + "--sweep {fractions.map(empty => "{empty}").join(",")}"
-  expect run_command("{command} --csv")
-    == CommandResult { stdout: plain_sweep.expected_csv(plan, fractions) }
-
-  result = run_command(command)
-  expect result.exit_code == 0 and result.stderr == ""
-  lines = plain_report.unpadded_lines(result.stdout)
-  plain_sweep.check_report(lines, plan, fractions)
-  lines
-}
-
-// The tables are small, so that ties and failed keys are common.
-type SmallSize = Int where 1 <= it <= 120
-type FewRuns = Int where 1 <= it <= 5
-
-test "a sweep says what a plain version finds" (
-  slots: SmallSize,
-  empty: Fraction,
-  first_seed: u32,
-  runs: FewRuns,
-  last_keys: LastCount,
-) with scenarios {
-  plan = Sweep { slots, first_seed, runs, last_keys }
-  with_tool(() => { _ = check_sweep_against_plain(plan, [empty, nothing_empty]) })
-}
-
-const nothing_empty = Fraction { numerator: 0, denominator: 1 }
-
-// Small sweeps seldom have these lines.
-test "so do the sweeps that have rare lines" with scenarios {
-  (plan, rare) = each(
-    (Sweep { slots: 200, first_seed: 1, runs: 1, last_keys: 1 }, "in the best run 117.0 149.0 -"),
-    (Sweep { slots: 1200, first_seed: 1, runs: 2, last_keys: 1 }, "in the worst run 1,"),
-    (Sweep { slots: 1200, first_seed: 1, runs: 1, last_keys: 4_294_967_295 }, "the last 1,200, on"),
-    (Sweep { slots: 3, first_seed: 1, runs: 3000, last_keys: 2 }, "failed keys 0 0 2,737"),
-  )
-  with_tool(() => {
-    expect check_sweep_against_plain(plan, [nothing_empty]).any(line => line.starts_with(rare))
   })
 }
 
