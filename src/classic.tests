@@ -39,7 +39,7 @@ test "a small table agrees with the textbook" (probing: Probing, size: u8, seed:
   check_against_plain(probing, Int(size) + 1, seed)
 }
 
-test "so does one whose runs span many words" {
+test "a table whose runs of taken slots span many words agrees with the textbook" {
   check_against_plain(each(Probing.all), each(4096, 9240), 1)
 }
 

@@ -62,7 +62,7 @@ test "a small funnel agrees with the paper's description" (size: u8, empty: Frac
   _ = check_against_plain(Int(size) + 1, empty, seed)
 }
 
-test "so does one that uses every area, and fails some keys" {
+test "a funnel that uses every area, and fails some keys, agrees with the paper's description" {
   empty = Fraction { numerator: 1, denominator: 8 }
   insertions = check_against_plain(3000, empty, 1)
   expect insertions.any(insertion => insertion.slot is none)

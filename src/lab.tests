@@ -29,7 +29,7 @@ test "every method gets the same keys and slots" (size: u8, empty: Fraction, see
   check_fairness(Experiment { slots: Int(size) + 1, empty, seed })
 }
 
-test "that holds when no slot is left empty, and the funnel fails some keys" {
+test "every method gets the same keys and slots in a full table, where the funnel fails some" {
   experiment = Experiment { slots: 200, empty: Fraction { numerator: 0, denominator: 1 }, seed: 1 }
   check_fairness(experiment)
   expect run(experiment)[2].tally.failed.keys > 0

@@ -96,7 +96,7 @@ test "the areas use every slot once, and shrink by a quarter" (slots: SlotCount,
   check_shape(slots, empty)
 }
 
-test "that holds for the smallest and largest tables too" {
+test "the smallest and largest tables' areas use every slot once, and shrink by a quarter" {
   empty =
     each(one_in(2), one_in(64), one_in(Int.max_value()), Fraction { numerator: 0, denominator: 1 })
   for slots in 1..=300 { check_shape(slots, empty) }

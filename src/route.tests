@@ -54,6 +54,6 @@ test "a descent retraces the insertion" (size: u8, empty: Fraction, seed: u64) {
   _ = check_descents(Int(size) + 1, empty, seed)
 }
 
-test "so does one that reaches the two-choice area, or fails" {
+test "a descent that reaches the two-choice area, or fails, retraces the insertion" {
   expect check_descents(3000, Fraction { numerator: 1, denominator: 8 }, 1) > 0
 }

@@ -30,7 +30,7 @@ test "each run is the one that its seed gives alone" (size: u8, empty: Fraction,
   check_against_lone_runs(sweep, empty)
 }
 
-test "that holds up to the largest seed, in full tables where the funnel fails keys" {
+test "runs that fail keys, up to the largest seed, are the ones that their seeds give alone" {
   sweep = Sweep { slots: 200, first_seed: u64.max_value() - 4, runs: 5, last_keys: 3 }
   full = Fraction { numerator: 0, denominator: 1 }
   check_against_lone_runs(sweep, full)
