@@ -1,6 +1,6 @@
 // Which command lines are refused, and with what reason, and the odd ones that are accepted.
 import server/scenarios { CommandResult, run_command }
-import ../main { with_tool }
+import ../main { check_output, with_tool }
 
 fn refusal(reason: Str) -> CommandResult {
   CommandResult { exit_code: 2, stderr: "tablelab: {reason} (see --help)\n" }
@@ -88,6 +88,13 @@ test "an option that takes one value keeps the last that's given" with scenarios
     result = run_command("{earlier} {last}")
     expect result.exit_code == 0 and result == run_command(last)
   })
+}
+
+const decimal_100: [u8] = embed "../../test/golden/decimal_100.txt"
+
+// As a float, 0.29 of 100 slots would come to 28.
+test "an option's last value is read exactly, even after a bad one" with scenarios {
+  check_output("--slots 7 --empty x --slots 100 --empty .29 --seed 0", decimal_100)
 }
 
 table Spelling | typed: Str | is_valid: Bool {

@@ -5,8 +5,16 @@ import ../fraction { Fraction }
 import ../main { check_against_plain, check_output, full, with_tool }
 import ../plain_report
 
+const default_20000: [u8] = embed "../../test/golden/default_20000.txt"
 const full_200: [u8] = embed "../../test/golden/full_200.txt"
+const full_500: [u8] = embed "../../test/golden/full_500.txt"
 const full_1000: [u8] = embed "../../test/golden/full_1000.txt"
+const full_3000: [u8] = embed "../../test/golden/full_3000.txt"
+const overflow_6: [u8] = embed "../../test/golden/overflow_6.txt"
+
+test "a whole report, with the default fraction and seed" with scenarios {
+  check_output("--slots 20000", default_20000)
+}
 
 // Key 1 is placed at once. In the funnel, key 199 reaches the overflow, and key 200 fails.
 test "a whole report, with routes" with scenarios {
@@ -16,6 +24,18 @@ test "a whole report, with routes" with scenarios {
 // This funnel has a two-choice area, whose last slot goes to key 1000.
 test "a whole report, with both overflow areas" with scenarios {
   check_output("-n 1000 -e 0 -k 1000", full_1000)
+}
+
+test "a whole report, with routes in the order asked for, and a failed key's twice" with scenarios {
+  check_output("-n 500 -e 0 -s 37 -k 495 -k 1 -k 495", full_500)
+}
+
+test "a whole report, with thousands of keys in a full table" with scenarios {
+  check_output("--slots 3000 --empty 0 --seed 2 --key 3000", full_3000)
+}
+
+test "a whole report, with a funnel that's all overflow" with scenarios {
+  check_output("--slots 6 --empty 050% --seed 3 --key 3", overflow_6)
 }
 
 test "the size and the fraction left empty decide the number of keys" with scenarios {
