@@ -1,7 +1,7 @@
 // Each key costs as many probes as its number.
-fn ending_of(last_key: Size, failing: [Int], chosen_length: Size = 0) -> Ending {
-  var ending = Ending(last_key, chosen_length)
-  for number in 1..=last_key {
+fn ending_of(key_count: Size, failing: [Int], last_count: LastCount? = none) -> Ending {
+  var ending = Ending(key_count, last_count)
+  for number in 1..=key_count {
     slot = if failing.has(number) { none } else { some(number) }
     ending.add(Key(number), Insertion { probes: number, slot })
   }
@@ -23,15 +23,15 @@ test "the last ten keys are listed, even if they fail" {
 }
 
 test "a short run is listed whole, and has no stretches" {
-  last_key = each(1, 10)
-  ending = ending_of(last_key, failing: [])
-  expect ending.insertions.size == last_key and ending.stretches.is_empty()
+  key_count = each(1, 10)
+  ending = ending_of(key_count, failing: [])
+  expect ending.insertions.size == key_count and ending.stretches.is_empty()
 }
 
-fn chosen_total(length: Size) -> Total { ending_of(5, [4], length).chosen.placed }
+fn last_placed(last_count: LastCount) -> Total { ending_of(5, [4], last_count).last_placed }
 
 // Key 4 is one of the last two, though it adds nothing.
-test chosen_total {
+test last_placed {
   1             => Total { keys: 1, probes: 5 }
   2             => Total { keys: 1, probes: 5 }
   3             => Total { keys: 2, probes: 8 }

@@ -6,6 +6,10 @@ pub const max_slots = 4_294_967_295
 
 pub type SlotCount = Int where 1 <= it <= max_slots
 
+// How many last keys to compare, which is --last. No run has more keys than the largest table has
+// slots, so that many takes them all.
+pub type LastCount = Int where 1 <= it <= max_slots
+
 pub data Experiment { slots: SlotCount, empty: Fraction, seed: u64 }
 
 // The keys are the numbers from 1 to this one.

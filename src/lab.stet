@@ -3,7 +3,7 @@
 import parallel
 import ./classic { Classic }
 import ./ending { Ending }
-import ./experiment { Experiment }
+import ./experiment { Experiment, LastCount }
 import ./funnel { Funnel }
 import ./hashing { Hasher }
 import ./layout { Layout }
@@ -31,7 +31,7 @@ pub type Trial {
 
   // The tally and the ending were given the same insertions, which are the ones that made the
   // table.
-  claim @ending.history == @tally.history and @ending.last_key == @tally.history.size
+  claim @ending.history == @tally.history and @ending.key_count == @tally.history.size
   claim @table.is_result_of(@tally.history)
   claim @table.slots().key_count() == @tally.placed.keys
   claim @method is :funnel or @tally.failed.keys == 0
@@ -53,21 +53,21 @@ pub spec fn Table.is_result_of(self, history: [Insertion]) -> Bool {
   }
 }
 
-// Each trial's `ending.chosen` adds up that many of its `last_keys`.
-pub fn run(experiment: Experiment, last_keys: Size = 0) -> List<Trial> {
+// With a `last_count`, each trial's ending adds up that many of its last keys.
+pub fn run(experiment: Experiment, last_count: LastCount?) -> List<Trial> {
   claim result.size == Method.all.size, every trial in result { trial.is_fair(experiment) }
   claim every index, trial in result { trial.method == Method.all[index] }
-  claim every trial in result { trial.ending.chosen.length == last_keys }
+  claim every trial in result { trial.ending.last_count == last_count }
 
-  parallel.map(Method.all, method => run_trial(method, experiment, last_keys))
+  parallel.map(Method.all, method => run_trial(method, experiment, last_count))
 }
 
-fn run_trial(method: Method, experiment: Experiment, last_keys: Size) -> Trial {
+fn run_trial(method: Method, experiment: Experiment, last_count: LastCount?) -> Trial {
   claim result.is_fair(experiment) and result.method == method
-  claim result.ending.chosen.length == last_keys
+  claim result.ending.last_count == last_count
 
   var table = Table(method, experiment), tally = Tally()
-  var ending = Ending(experiment.key_count(), last_keys)
+  var ending = Ending(experiment.key_count(), last_count)
   for number in 1..experiment.key_count() + 1 {
     invariant table.size() == experiment.slots and table.method() == method
     invariant table.hasher() == Hasher(experiment.seed) and table.has_layout_for(experiment)

@@ -9,7 +9,7 @@ fn Table.cells(self) -> List<Key?> {
 
 fn check_fairness(experiment: Experiment) {
   count = experiment.key_count()
-  trials = run(experiment)
+  trials = run(experiment, none)
   expect trials.map(trial => trial.method) == [:linear, :double, :funnel]
   for trial in trials {
     expect trial.table.cells().size == experiment.slots
@@ -32,5 +32,5 @@ test "every method gets the same keys and slots" (size: u8, empty: Fraction, see
 test "every method gets the same keys and slots in a full table, where the funnel fails some" {
   experiment = Experiment { slots: 200, empty: Fraction { numerator: 0, denominator: 1 }, seed: 1 }
   check_fairness(experiment)
-  expect run(experiment)[2].tally.failed.keys > 0
+  expect run(experiment, none)[2].tally.failed.keys > 0
 }

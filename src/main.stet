@@ -1,19 +1,19 @@
 // The command line: reads the options, runs the experiment and prints the report.
 import cli
 import io
-import ./experiment { Experiment, SlotCount }
+import ./experiment { Experiment, LastCount, SlotCount }
 import ./fraction { Fraction, FractionList }
 import ./lab
 import ./report
 import ./slots { Key }
-import ./sweep { LastCount, RunCount, Sweep }
+import ./sweep { RunCount, Sweep }
 import ./sweep_csv
 import ./sweep_report
 
 // These aren't the fields' defaults, since an option that doesn't apply is refused with any value.
 const default_empty = Fraction { numerator: 1, denominator: 1000 }
 const default_runs = 10
-const default_last = 10
+const default_last_count = 10
 
 // Fills hash tables almost completely, and compares what linear probing, double hashing and funnel
 // hashing pay for it. With --last, a single run names its winner, which is never a method that
@@ -31,7 +31,7 @@ data Options {
   keys: List<Int>,               // show the routes of the Nth key
   sweep: List<FractionList>,     // compare these fractions left empty, with commas between them
   runs: RunCount?,               // how many seeds a sweep tries, from --seed up, 10 by default
-  last: LastCount?,              // how many last keys a single run or a sweep compares
+  last_count: LastCount?,        // how many last keys a single run or a sweep compares
   csv: Bool,                     // print a sweep's data for plotting, in place of its report
 }
   where sweep.is_empty() or empty is none, "--empty can't be used with --sweep",
@@ -46,7 +46,7 @@ Options is cli.Cli {
   keys as "-k --key N",
   sweep as "--sweep FRACTIONS",
   runs as "--runs R",
-  last as "--last L"
+  last_count as "--last L"
 }
 
 // This list has no clock and no random numbers, since the same options have to give the same
@@ -69,22 +69,24 @@ fn main() -> u8 uses settings, Console, Exit.quit, Log, Stdout.write_unbuffered 
 fn print_experiment(options: Options) {
   empty = options.empty else default_empty
   experiment = Experiment { slots: options.slots, empty, seed: options.seed }
-  last_key = experiment.key_count()
-  if not options.keys.all(key => 1 <= key <= last_key) {
-    fail cli.invalid("tablelab", "--key must be 1 to {last_key}, the number of keys")
+  key_count = experiment.key_count()
+  if not options.keys.all(key => 1 <= key <= key_count) {
+    fail cli.invalid("tablelab", "--key must be 1 to {key_count}, the number of keys")
   }
 
-  trials = lab.run(experiment, options.last else 0)
-  io.write_stdout(report.render(experiment, trials, options.keys.map(key => Key(key))))
+  trials = lab.run(experiment, options.last_count)
+  route_keys = options.keys.map(key => Key(key))
+  io.write_stdout(report.render(experiment, options.last_count, trials, route_keys))
 }
 
 fn print_sweep(options: Options) {
-  (runs, last_keys) = (options.runs else default_runs, options.last else default_last)
+  runs = options.runs else default_runs
   if not sweep.has_enough_seeds(options.seed, runs) {
     fail cli.invalid("tablelab", "--runs {runs} would pass the largest seed, {u64.max_value()}")
   }
 
-  plan = Sweep { slots: options.slots, first_seed: options.seed, runs, last_keys }
+  last_count = options.last_count else default_last_count
+  plan = Sweep { slots: options.slots, first_seed: options.seed, runs, last_count }
   fractions = options.sweep.flat_map(list => list.items)
   if options.csv {
     sweep_csv.write(plan, fractions, text => io.write_stdout(text))

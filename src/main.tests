@@ -27,14 +27,18 @@ pub fn row(lines: [Text], label: Str) -> Text {
 }
 
 // Returns the report, after comparing its every line with the plain version's.
-pub fn check_against_plain(experiment: Experiment, chosen_keys: [Int], last: Int? = none) -> Text {
-  key_options = chosen_keys.map(key => " -k {key}").join("")
-  last_option = last.map(length => " --last {length}") else ""
+pub fn check_against_plain(
+  experiment: Experiment,
+  route_keys: [Int],
+  last_count: Int? = none,
+) -> Text {
+  key_options = route_keys.map(key => " -k {key}").join("")
+  last_option = last_count.map(count => " --last {count}") else ""
   result = run_command(
     "-n {experiment.slots} -e {experiment.empty} -s {experiment.seed}{key_options}{last_option}"
   )
   expect result.exit_code == 0 and result.stderr == ""
   expect plain_report.unpadded_lines(result.stdout)
-    == plain_report.expected_lines(experiment, chosen_keys, last)
+    == plain_report.expected_lines(experiment, route_keys, last_count)
   result.stdout
 }

@@ -20,7 +20,7 @@ pub fn unpadded_lines(report: Str) -> List<Text> {
 }
 
 // Returns the report's `unpadded_lines`.
-pub fn expected_lines(experiment: Experiment, chosen_keys: [Int], last: Int?) -> List<Text> {
+pub fn expected_lines(experiment: Experiment, route_keys: [Int], last_count: Int?) -> List<Text> {
   (size, keys, hasher) = (experiment.slots, experiment.key_count(), Hasher(experiment.seed))
   layout = Layout(size, experiment.empty)
   runs = fill_all(experiment)
@@ -30,14 +30,14 @@ pub fn expected_lines(experiment: Experiment, chosen_keys: [Int], last: Int?) ->
     "A probe is a look at one slot.",
   ]
   lines += summary(runs) + failures(runs) + histograms(runs) + last_insertions(runs, keys)
-  if last is some(length) { lines += winner(runs, length) }
+  if last_count is some(count) { lines += winner(runs, count) }
   lines += occupancy(layout, runs[2])
-  for key in chosen_keys {
+  for key in route_keys {
     lines += walk(runs[0], key, 1) + walk(runs[1], key, double_step(hasher, Key(key), size))
     lines += descent(runs[2], key, layout)
   }
 
-  if chosen_keys.is_empty() {
+  if route_keys.is_empty() {
     lines.push("To see a key's routes, add an option such as --key {keys}")
   }
 
@@ -196,15 +196,15 @@ fn cost(attempt: Attempt) -> Text {
   if attempt.is_placed { count } else { "failed ({count})" }
 }
 
-fn winner(runs: [Run], length: Int) -> List<Text> {
-  means = runs.map(run => mean(placed(run.attempts.last_items(length))))
+fn winner(runs: [Run], last_count: Int) -> List<Text> {
+  means = runs.map(run => mean(placed(run.attempts.last_items(last_count))))
 
   // A method that failed a key neither wins nor ties.
-  best = lowest(runs.filter(run => not run.has_failed()), length)
+  best = lowest(runs.filter(run => not run.has_failed()), last_count)
   var lines: List<Text> = [
     "THE WINNER",
     "probes for linear probing double hashing funnel hashing",
-    "the last {runs[0].attempts.last_items(length).size.with_commas()}, on average {means.join(" ")}",
+    "the last {runs[0].attempts.last_items(last_count).size.with_commas()}, on average {means.join(" ")}",
   ]
   for index, name in ["Linear probing", "Double hashing", "Funnel hashing"] {
     failed = runs[index].attempts.count(attempt => not attempt.is_placed)
@@ -218,15 +218,15 @@ fn winner(runs: [Run], length: Int) -> List<Text> {
 
 fn Run.has_failed(self) -> Bool { @attempts.any(attempt => not attempt.is_placed) }
 
-fn Run.last_mean(self, length: Int) -> F64? {
-  last = placed(@attempts.last_items(length))
+fn Run.last_mean(self, last_count: Int) -> F64? {
+  last = placed(@attempts.last_items(last_count))
   if last.is_empty() { none } else { F64(probes(last)) / F64(last.size) }
 }
 
 // Returns the runs that share the lowest mean for their last keys.
-fn lowest(runs: [Run], length: Int) -> List<Run> {
-  least = runs.filter_map(run => run.last_mean(length)).min()
-  runs.filter(run => run.last_mean(length) == least)
+fn lowest(runs: [Run], last_count: Int) -> List<Run> {
+  least = runs.filter_map(run => run.last_mean(last_count)).min()
+  runs.filter(run => run.last_mean(last_count) == least)
 }
 
 fn named_areas(layout: Layout) -> List<(Text, Area)> {

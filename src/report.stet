@@ -1,7 +1,7 @@
 // Lays out the results as text. Counts have commas, but the numbers of keys and slots don't, so
 // that they can be copied to the command line.
 import unicode
-import ./experiment { Experiment }
+import ./experiment { Experiment, LastCount }
 import ./funnel { Funnel }
 import ./lab { Method, Trial }
 import ./means { Mean }
@@ -13,8 +13,14 @@ import ./tally { Total }
 
 const bar_width = 20
 
-// The report names a winner if the trials were asked to add up some of their last keys.
-pub fn render(experiment: Experiment, trials: [Trial], chosen_keys: [Key]) -> Text {
+// Takes the trials that `lab.run` returned for the experiment and the `last_count`. Without a
+// `last_count`, the report names no winner.
+pub fn render(
+  experiment: Experiment,
+  last_count: LastCount?,
+  trials: [Trial],
+  route_keys: [Key],
+) -> Text {
   var sections: List<Text> = [
     heading(experiment),
     summary(trials),
@@ -22,13 +28,13 @@ pub fn render(experiment: Experiment, trials: [Trial], chosen_keys: [Key]) -> Te
     histograms(trials),
     last_insertions(trials),
   ]
-  if trials[0].ending.chosen.length > 0 { sections.push(winner(experiment, trials)) }
+  if last_count is some(count) { sections.push(winner(experiment, count, trials)) }
   for trial in trials {
     if trial.table is :funnel(funnel) { sections.push(occupancy(funnel)) }
   }
 
-  for key in chosen_keys { sections.push(route_report.render(key, trials)) }
-  if chosen_keys.is_empty() {
+  for key in route_keys { sections.push(route_report.render(key, trials)) }
+  if route_keys.is_empty() {
     sections.push("To see a key's routes, add an option such as --key {experiment.key_count()}\n")
   }
 
@@ -121,13 +127,13 @@ fn cost(insertion: Insertion) -> Text {
 }
 
 // The figures are the ones that a sweep keeps of the same run.
-fn winner(experiment: Experiment, trials: [Trial]) -> Text {
+fn winner(experiment: Experiment, last_count: LastCount, trials: [Trial]) -> Text {
   run = Run.of(experiment.seed, trials)
-  last_keys = min(trials[0].ending.chosen.length, experiment.key_count())
+  compared_keys = min(last_count, experiment.key_count())
   means = run.outcomes.map(outcome => mean(outcome.last_placed))
   rows: List<List<Text>> = [
     titles("probes for", trials),
-    ["the last {last_keys.with_commas()}, on average"] + means,
+    ["the last {compared_keys.with_commas()}, on average"] + means,
   ]
 
   "THE WINNER\n" + unicode.format_table(rows, [:left, :right, :right, :right]) + verdict(run)

@@ -1,15 +1,15 @@
 // Sums up the runs of one fraction, or a single run: how each method did, and which did best.
-import ./experiment { Experiment }
+import ./experiment { Experiment, LastCount }
 import ./lab { Method }
 import ./means { Mean, is_mean_of }
-import ./sweep { LastCount, Outcome, Run, Sweep }
+import ./sweep { Outcome, Run, Sweep }
 import ./tally { Worst }
 
 // How one method did in all the runs. The means are of placed keys only.
 pub data Standing {
   failed_keys: Size,
-  all_keys: Mean?,
-  last_keys: Mean?,
+  overall_mean: Mean?,
+  last_mean: Mean?,
   best_run: Mean?,
   worst_run: Mean?,
   wins: Size,
@@ -21,8 +21,8 @@ pub data Costliest { seed: u64, worst: Worst }
 
 pub fn Standing.new(runs: [Run], method: Method) -> Standing {
   claim result.failed_keys == runs.sum(run => run.outcome(method).failed_keys)
-  claim is_mean_of(result.all_keys, runs.map(run => run.outcome(method).placed))
-  claim is_mean_of(result.last_keys, runs.map(run => run.outcome(method).last_placed))
+  claim is_mean_of(result.overall_mean, runs.map(run => run.outcome(method).placed))
+  claim is_mean_of(result.last_mean, runs.map(run => run.outcome(method).last_placed))
   claim if are_comparable(runs) { result.wins == runs_won(runs, method) }
 
   // A method never wins a run in which it failed a key.
@@ -32,8 +32,8 @@ pub fn Standing.new(runs: [Run], method: Method) -> Standing {
   run_tenths = runs.filter_map(run => Mean.of([run.outcome(method).last_placed])?.tenths)
   Standing {
     failed_keys: runs.sum(run => run.outcome(method).failed_keys),
-    all_keys: Mean.of(runs.map(run => run.outcome(method).placed)),
-    last_keys: Mean.of(runs.map(run => run.outcome(method).last_placed)),
+    overall_mean: Mean.of(runs.map(run => run.outcome(method).placed)),
+    last_mean: Mean.of(runs.map(run => run.outcome(method).last_placed)),
     best_run: run_tenths.min().map(tenths => Mean { tenths }),
     worst_run: run_tenths.max().map(tenths => Mean { tenths }),
     wins: wins(runs, method),
@@ -70,10 +70,10 @@ pub fn single_winner(run: Run) -> Method? {
 
 // A single run names the winner that a sweep of that one run credits, and is a tie exactly when
 // that sweep credits nobody.
-pub proof fn single_winner_is_as_swept(experiment: Experiment, last_keys: LastCount) {
-  spec plan = Sweep { slots: experiment.slots, first_seed: experiment.seed, runs: 1, last_keys }
+pub proof fn single_winner_is_as_swept(experiment: Experiment, last_count: LastCount) {
+  spec plan = Sweep { slots: experiment.slots, first_seed: experiment.seed, runs: 1, last_count }
   claim if plan.run_all(experiment.empty) returns runs {
-    if lab.run(experiment, last_keys) returns trials {
+    if lab.run(experiment, last_count) returns trials {
       if Run.of(experiment.seed, trials) returns single {
         most_wins(runs) == single_winner(single) and every method: Method {
           runs_won(runs, method) == if single_winner(single) == method { 1 } else { 0 }
@@ -82,9 +82,9 @@ pub proof fn single_winner_is_as_swept(experiment: Experiment, last_keys: LastCo
     }
   }
 
-  sweep.single_run_is_as_swept(experiment, last_keys, :linear)
-  sweep.single_run_is_as_swept(experiment, last_keys, :double)
-  sweep.single_run_is_as_swept(experiment, last_keys, :funnel)
+  sweep.single_run_is_as_swept(experiment, last_count, :linear)
+  sweep.single_run_is_as_swept(experiment, last_count, :double)
+  sweep.single_run_is_as_swept(experiment, last_count, :funnel)
 }
 
 fn wins(runs: [Run], method: Method) -> Size {

@@ -74,8 +74,8 @@ const no_last_key = Outcome {
 test "a run with failures counts toward the means, unless it placed no last key" {
   expect funnel_standing([clean(300), no_last_key, failing(200), clean(1000)]) == Standing {
     failed_keys: 101,
-    all_keys: Mean { tenths: 27 },  // 1,899 probes for 699 keys
-    last_keys: Mean { tenths: 50 },
+    overall_mean: Mean { tenths: 27 },  // 1,899 probes for 699 keys
+    last_mean: Mean { tenths: 50 },
     best_run: Mean { tenths: 20 },
     worst_run: Mean { tenths: 100 },
     wins: 1,
@@ -85,7 +85,7 @@ test "a run with failures counts toward the means, unless it placed no last key"
 
 test "if no run placed a last key, they have no means" {
   standing = funnel_standing([no_last_key, no_last_key])
-  expect standing.last_keys is none and standing.best_run is none and standing.worst_run is none
+  expect standing.last_mean is none and standing.best_run is none and standing.worst_run is none
 }
 
 test "a tie for the most probes goes to the lowest seed, whatever the keys" {

@@ -1,25 +1,24 @@
 // Repeats the experiment with one seed after another, and keeps a few figures from each run.
-import ./experiment { Experiment, SlotCount }
+import ./experiment { Experiment, LastCount, SlotCount }
 import ./fraction { Fraction }
 import ./lab { Method, Trial }
 import ./slots { Insertion }
 import ./tally { Total, Worst, failed_in, is_worst_in, placed_in }
 
 pub type RunCount = Int where 1 <= it <= 10_000
-pub type LastCount = Int where 1 <= it <= 4_294_967_295
 
 // What's the same for every fraction in a sweep.
-pub data Sweep { slots: SlotCount, first_seed: u64, runs: RunCount, last_keys: LastCount }
+pub data Sweep { slots: SlotCount, first_seed: u64, runs: RunCount, last_count: LastCount }
   where has_enough_seeds(first_seed, runs)
 
 // What's kept of a trial once its table is gone.
 pub data Outcome { placed: Total, last_placed: Total, failed_keys: Size, worst: Worst? }
 
 // Whether these are the figures for the insertions, with failures kept out of all but their count.
-spec fn Outcome.sums_up(self, history: [Insertion], last_keys: Int) -> Bool {
+spec fn Outcome.sums_up(self, history: [Insertion], last_count: Int) -> Bool {
   @placed.is_total_of(placed_in(history))
     and @last_placed.is_total_of(
-      placed_in(history[history.size - min(max(last_keys, 0), history.size)..])
+      placed_in(history[history.size - min(max(last_count, 0), history.size)..])
     )
     and @failed_keys == failed_in(history).size
     and is_worst_in(history, @worst)
@@ -29,10 +28,10 @@ spec fn Outcome.sums_up(self, history: [Insertion], last_keys: Int) -> Bool {
 pub data Run { seed: u64, outcomes: List<Outcome> } where outcomes.size == Method.all.size
 
 // Whether these would be the figures of any fair trial of the experiment.
-spec fn Run.is_run_of(self, experiment: Experiment, last_keys: Int) -> Bool {
+spec fn Run.is_run_of(self, experiment: Experiment, last_count: Int) -> Bool {
   @seed == experiment.seed and every trial: Trial {
     if trial.is_fair(experiment) {
-      @outcome(trial.method).sums_up(trial.tally.history, last_keys)
+      @outcome(trial.method).sums_up(trial.tally.history, last_count)
     }
   }
 }
@@ -55,18 +54,18 @@ pub proof fn runs_are_as_alone(sweep: Sweep, empty: Fraction, index: Size, metho
 
   spec experiment = Experiment { slots: sweep.slots, empty, seed: sweep.first_seed + u64(index) }
   claim if sweep.run_all(empty) returns runs {
-    if lab.run(experiment) returns alone {
-      runs[index].outcome(method).sums_up(alone[Int(method)].tally.history, sweep.last_keys)
+    if lab.run(experiment, none) returns alone {
+      runs[index].outcome(method).sums_up(alone[Int(method)].tally.history, sweep.last_count)
     }
   }
 }
 
 // A single run with --last has the failures and the last-key totals, and so the means, of a sweep
 // of that one run. It's also comparable, as the claims about its winner suppose.
-pub proof fn single_run_is_as_swept(experiment: Experiment, last_keys: LastCount, method: Method) {
-  spec sweep = Sweep { slots: experiment.slots, first_seed: experiment.seed, runs: 1, last_keys }
+pub proof fn single_run_is_as_swept(experiment: Experiment, last_count: LastCount, method: Method) {
+  spec sweep = Sweep { slots: experiment.slots, first_seed: experiment.seed, runs: 1, last_count }
   claim if sweep.run_all(experiment.empty) returns runs {
-    if lab.run(experiment, last_keys) returns trials {
+    if lab.run(experiment, last_count) returns trials {
       if Run.of(experiment.seed, trials) returns single {
         single.outcome(method).last_placed == runs[0].outcome(method).last_placed
           and single.outcome(method).failed_keys == runs[0].outcome(method).failed_keys
@@ -94,18 +93,18 @@ pub fn Sweep.run_all(self, empty: Fraction) -> List<Run> {
   claim result.size == @runs, every run in result { run.is_comparable() }
   claim every index, run in result {
     run.seed == @first_seed + index
-      and run.is_run_of(Experiment { slots: @slots, empty, seed: run.seed }, @last_keys)
+      and run.is_run_of(Experiment { slots: @slots, empty, seed: run.seed }, @last_count)
   }
 
   List.filled_by(@runs, run => {
-    run_once(Experiment { slots: @slots, empty, seed: @seed(run) }, @last_keys)
+    run_once(Experiment { slots: @slots, empty, seed: @seed(run) }, @last_count)
   })
 }
 
-fn run_once(experiment: Experiment, last_keys: LastCount) -> Run {
-  claim result.is_run_of(experiment, last_keys) and result.is_comparable()
+fn run_once(experiment: Experiment, last_count: LastCount) -> Run {
+  claim result.is_run_of(experiment, last_count) and result.is_comparable()
 
-  trials = lab.run(experiment, last_keys)
+  trials = lab.run(experiment, last_count)
   prove every trial: Trial {
     if trial.is_fair(experiment) {
       trial.tally.history == trials[Int(trial.method)].tally.history
@@ -119,20 +118,21 @@ fn run_once(experiment: Experiment, last_keys: LastCount) -> Run {
   Run.of(experiment.seed, trials)
 }
 
-// Takes the trials that `lab.run` returned for the seed.
+// Takes the trials that `lab.run` returned for the seed and a `last_count`.
 pub fn Run.of(seed: u64, trials: [Trial]) -> Run {
   Run { seed, outcomes: trials.map(trial => outcome_of(trial)) }
 }
 
 fn outcome_of(trial: Trial) -> Outcome {
-  claim result.sums_up(trial.tally.history, trial.ending.chosen.length)
-  claim if result.failed_keys == 0 {
-    result.last_placed.keys == min(trial.ending.chosen.length, trial.tally.history.size)
+  spec history = trial.tally.history
+  claim if trial.ending.last_count is some(last_count) {
+    result.sums_up(history, last_count)
+      and (result.failed_keys > 0 or result.last_placed.keys == min(last_count, history.size))
   }
 
   Outcome {
     placed: trial.tally.placed,
-    last_placed: trial.ending.chosen.placed,
+    last_placed: trial.ending.last_placed,
     failed_keys: trial.tally.failed.keys,
     worst: trial.tally.worst,
   }

@@ -36,15 +36,15 @@ fn heading(sweep: Sweep) -> Text {
 // Seeds and keys have no commas, so that they can be copied to the command line.
 fn fraction_table(sweep: Sweep, empty: TypedFraction, standings: [Standing]) -> Text {
   keys = Experiment { slots: sweep.slots, empty: empty.value, seed: sweep.first_seed }.key_count()
-  last_keys = min(sweep.last_keys, keys)
-  last_label = "the last {last_keys.with_commas()}, on average"
+  compared_keys = min(sweep.last_count, keys)
+  last_label = "the last {compared_keys.with_commas()}, on average"
   costliest = standings.map(each => each.costliest)
-  predictions = Method.all.map(method => theory.predict(method, sweep.slots, keys, last_keys))
+  predictions = Method.all.map(method => theory.predict(method, sweep.slots, keys, compared_keys))
   rows: List<List<Text>> = [
     titles(""),
     row("failed keys", standings, each => each.failed_keys.with_commas()),
-    row("all keys, on average", standings, each => means.text(each.all_keys)),
-    row(last_label, standings, each => means.text(each.last_keys)),
+    row("all keys, on average", standings, each => means.text(each.overall_mean)),
+    row(last_label, standings, each => means.text(each.last_mean)),
     row("  in theory", predictions, prediction => means.text(prediction)),
     row("  in the best run", standings, each => means.text(each.best_run)),
     row("  in the worst run", standings, each => means.text(each.worst_run)),
@@ -60,7 +60,7 @@ fn fraction_table(sweep: Sweep, empty: TypedFraction, standings: [Standing]) -> 
 
 fn closing_row(empty: TypedFraction, standings: [Standing], leader: Method?) -> List<Text> {
   failed_keys = standings.sum(each => each.failed_keys)
-  row(empty.text, standings, each => means.text(each.last_keys))
+  row(empty.text, standings, each => means.text(each.last_mean))
     + [failed_keys.with_commas(), leader.map(method => "{method.title}") else "tie"]
 }
 

@@ -1,5 +1,5 @@
-fn predicted(method: Method, slots: SlotCount, keys: Size, last_keys: Size) -> Text {
-  means.text(predict(method, slots, keys, last_keys))
+fn predicted(method: Method, slots: SlotCount, keys: Size, compared_keys: Size) -> Text {
+  means.text(predict(method, slots, keys, compared_keys))
 }
 
 // Key 91 finds a tenth of 100 slots empty. Keys 3 and 4 find a half and a quarter of 4.

@@ -1,10 +1,11 @@
 // The report and the CSV of a sweep, against known outputs and against the plain version.
 import server/scenarios { CommandResult, run_command }
+import ../experiment { LastCount }
 import ../fraction { Fraction }
 import ../main { SmallSize, check_output, nothing_empty, with_tool }
 import ../plain_report
 import ../plain_sweep
-import ../sweep { LastCount, Sweep }
+import ../sweep { Sweep }
 
 const sweep_50000: [u8] = embed "../../test/golden/sweep_50000.txt"
 const sweep_100: [u8] = embed "../../test/golden/sweep_100.txt"
@@ -42,7 +43,7 @@ test "a repeated --sweep runs every list, in order, with any repeats" with scena
 
 // Compares the report and the data with the plain version's, and returns the report's lines.
 fn check_sweep_against_plain(plan: Sweep, fractions: [Fraction]) -> List<Text> {
-  command = "-n {plan.slots} -s {plan.first_seed} --runs {plan.runs} --last {plan.last_keys} "
+  command = "-n {plan.slots} -s {plan.first_seed} --runs {plan.runs} --last {plan.last_count} "
     + "--sweep {fractions.map(empty => "{empty}").join(",")}"
   expect run_command("{command} --csv")
     == CommandResult { stdout: plain_sweep.expected_csv(plan, fractions) }
@@ -61,19 +62,22 @@ test "a sweep says what a plain version finds" (
   empty: Fraction,
   first_seed: u32,
   runs: FewRuns,
-  last_keys: LastCount,
+  last_count: LastCount,
 ) with scenarios {
-  plan = Sweep { slots, first_seed, runs, last_keys }
+  plan = Sweep { slots, first_seed, runs, last_count }
   with_tool(() => { _ = check_sweep_against_plain(plan, [empty, nothing_empty]) })
 }
 
 // Small sweeps seldom have these lines.
 test "a sweep with a rare line says what a plain version finds" with scenarios {
   (plan, rare) = each(
-    (Sweep { slots: 200, first_seed: 1, runs: 1, last_keys: 1 }, "in the best run 117.0 149.0 -"),
-    (Sweep { slots: 1200, first_seed: 1, runs: 2, last_keys: 1 }, "in the worst run 1,"),
-    (Sweep { slots: 1200, first_seed: 1, runs: 1, last_keys: 4_294_967_295 }, "the last 1,200, on"),
-    (Sweep { slots: 3, first_seed: 1, runs: 3000, last_keys: 2 }, "failed keys 0 0 2,737"),
+    (Sweep { slots: 200, first_seed: 1, runs: 1, last_count: 1 }, "in the best run 117.0 149.0 -"),
+    (Sweep { slots: 1200, first_seed: 1, runs: 2, last_count: 1 }, "in the worst run 1,"),
+    (
+      Sweep { slots: 1200, first_seed: 1, runs: 1, last_count: 4_294_967_295 },
+      "the last 1,200, on",
+    ),
+    (Sweep { slots: 3, first_seed: 1, runs: 3000, last_count: 2 }, "failed keys 0 0 2,737"),
   )
   with_tool(() => {
     expect check_sweep_against_plain(plan, [nothing_empty]).any(line => line.starts_with(rare))

@@ -1,10 +1,9 @@
 // THE WINNER, which is the section that --last adds to a single run's report.
 import server/scenarios { CommandResult, run_command }
-import ../experiment { Experiment }
+import ../experiment { Experiment, LastCount }
 import ../fraction { Fraction }
 import ../main { SmallSize, check_against_plain, check_output, full, row, with_tool }
 import ../plain_report
-import ../sweep { LastCount }
 
 const winner_100: [u8] = embed "../../test/golden/winner_100.txt"
 
@@ -13,11 +12,11 @@ test "a whole report, with a winner and a route" with scenarios {
 }
 
 // Checks that --last adds THE WINNER with these lines, and changes nothing else.
-fn check_winner(arguments: Str, last: LastCount, lines: Str) {
+fn check_winner(arguments: Str, last_count: LastCount, lines: Str) {
   with_tool(() => {
     usual = run_command(arguments).stdout
     expect usual.count("FUNNEL OCCUPANCY") == 1 and not usual.contains("WINNER")
-    expect run_command("{arguments} --last {last}") == CommandResult {
+    expect run_command("{arguments} --last {last_count}") == CommandResult {
       stdout: usual.replace("FUNNEL OCCUPANCY", "THE WINNER\n{lines}\n\nFUNNEL OCCUPANCY"),
     }
   })
@@ -123,10 +122,10 @@ fn section(report: Str, heading: Str) -> List<Text> {
   plain_report.unpadded_lines(rest.cut_text("\n\n").0)
 }
 
-fn check_winner_against_plain_and_sweep(experiment: Experiment, last: LastCount) {
-  report = check_against_plain(experiment, [], last)
+fn check_winner_against_plain_and_sweep(experiment: Experiment, last_count: LastCount) {
+  report = check_against_plain(experiment, [], last_count)
   one_run = run_command(
-    "-n {experiment.slots} --sweep {experiment.empty} -s {experiment.seed} --runs 1 --last {last}"
+    "-n {experiment.slots} --sweep {experiment.empty} -s {experiment.seed} --runs 1 --last {last_count}"
   )
   (alone, swept) = (section(report, "THE WINNER"), plain_report.unpadded_lines(one_run.stdout))
   expect row(alone, "the last ") == row(swept, "the last ")
@@ -143,18 +142,20 @@ test "a single run has a plain version's winner, and a sweep's means and winner"
   slots: SmallSize,
   empty: Fraction,
   seed: u64,
-  last: LastCount,
+  last_count: LastCount,
 ) with scenarios {
-  with_tool(() => check_winner_against_plain_and_sweep(Experiment { slots, empty, seed }, last))
+  with_tool(
+    () => check_winner_against_plain_and_sweep(Experiment { slots, empty, seed }, last_count)
+  )
 }
 
 // In these the funnel often fails keys, with a mean that's the lowest, shared, higher or missing.
 test "a tiny full table has a plain version's winner, and a sweep's means and winner"
     with scenarios {
-  (slots, last) = (each(3, 5, 6), each(1, 2, 10))
+  (slots, last_count) = (each(3, 5, 6), each(1, 2, 10))
   with_tool(() => {
     for seed in 1..=40 {
-      check_winner_against_plain_and_sweep(full(slots, u64(seed)), last)
+      check_winner_against_plain_and_sweep(full(slots, u64(seed)), last_count)
     }
   })
 }
@@ -163,10 +164,10 @@ test "a tiny full table has a plain version's winner, and a sweep's means and wi
 test "THE WINNER rules out just the methods that the summary shows failing a key" (
   slots: SmallSize,
   seed: u64,
-  last: LastCount,
+  last_count: LastCount,
 ) with scenarios {
   with_tool(() => {
-    report = run_command("-n {slots} -e 0 -s {seed} --last {last}").stdout
+    report = run_command("-n {slots} -e 0 -s {seed} --last {last_count}").stdout
     var expected = List<Text>()
     for line in section(report, "SUMMARY")[1..] {
       [name, kind, _, failed, ..] = line.words().list() else panic("a row has more columns")
