@@ -1,14 +1,13 @@
 // Lays out the results as text. Counts have commas, but the numbers of keys and slots don't, so
 // that they can be copied to the command line.
 import unicode
+import ./contest { Run }
 import ./experiment { Experiment, LastCount }
 import ./funnel { Funnel }
 import ./lab { Method, Trial }
 import ./means { Mean }
 import ./route_report
 import ./slots { Insertion, Key }
-import ./standing
-import ./sweep { Run }
 import ./tally { Total }
 
 const bar_width = 20
@@ -149,7 +148,7 @@ fn verdict(run: Run) -> Text {
     text.add("{name} failed {failed_keys.with_noun("key")} in this run, so it can't win.\n")
   }
 
-  text + match standing.single_winner(run) {
+  text + match run.winner() {
     some(method) => "The winner is {method.title}.\n"
     none => "It's a tie.\n"
   }

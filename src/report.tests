@@ -28,7 +28,7 @@ test "an area that's nearly full or nearly empty doesn't look completely so" {
 // No real run has these failures, since only the funnel can fail a key.
 test "each method that failed a key has a line, in the order of the columns" {
   outcomes = [1200, 0, 1].map(failed_keys => {
-    sweep.Outcome { placed: Total {}, last_placed: Total {}, failed_keys, worst: none }
+    contest.Outcome { placed: Total {}, last_placed: Total {}, failed_keys, worst: none }
   })
 
   expect verdict(Run { seed: 1, outcomes }).lines() == [

@@ -1,8 +1,9 @@
-// Sums up the runs of one fraction, or a single run: how each method did, and which did best.
+// Sums up the runs of one fraction: how each method did, and which won the most.
+import ./contest { Run, has_lowest_mean }
 import ./experiment { Experiment, LastCount }
 import ./lab { Method }
 import ./means { Mean, is_mean_of }
-import ./sweep { Outcome, Run, Sweep }
+import ./sweep { Sweep }
 import ./tally { Worst }
 
 // How one method did in all the runs. The means are of placed keys only.
@@ -56,18 +57,6 @@ pub fn most_wins(runs: [Run]) -> Method? {
   })
 }
 
-// The winner of a run that's reported alone, by a sweep's rule, or none for a tie.
-pub fn single_winner(run: Run) -> Method? {
-  claim if run.is_comparable() {
-    every method: Method { (result == method) == has_lowest_mean(run, method) }
-  }
-
-  // A method never wins a run in which it failed a key.
-  claim if result is some(method) { run.outcome(method).failed_keys == 0 }
-
-  Method.all.first_where(method => is_winner(run, method))
-}
-
 // A single run names the winner that a sweep of that one run credits, and is a tie exactly when
 // that sweep credits nobody.
 pub proof fn single_winner_is_as_swept(experiment: Experiment, last_count: LastCount) {
@@ -75,8 +64,8 @@ pub proof fn single_winner_is_as_swept(experiment: Experiment, last_count: LastC
   claim if plan.run_all(experiment.empty) returns runs {
     if lab.run(experiment, last_count) returns trials {
       if Run.of(experiment.seed, trials) returns single {
-        most_wins(runs) == single_winner(single) and every method: Method {
-          runs_won(runs, method) == if single_winner(single) == method { 1 } else { 0 }
+        most_wins(runs) == single.winner() and every method: Method {
+          runs_won(runs, method) == if single.winner() == method { 1 } else { 0 }
         }
       }
     }
@@ -91,7 +80,7 @@ fn wins(runs: [Run], method: Method) -> Size {
   claim if are_comparable(runs) { result == runs_won(runs, method) }
   claim result <= runs.count(run => run.outcome(method).failed_keys == 0)
 
-  runs.count(run => is_winner(run, method))
+  runs.count(run => run.winner() == method)
 }
 
 spec fn are_comparable(runs: [Run]) -> Bool {
@@ -100,32 +89,6 @@ spec fn are_comparable(runs: [Run]) -> Bool {
 
 spec fn runs_won(runs: [Run], method: Method) -> Int {
   runs.count(run => has_lowest_mean(run, method))
-}
-
-// Whether the method failed no key, and has a lower last-key mean than any other that failed none.
-spec fn has_lowest_mean(run: Run, method: Method) -> Bool {
-  own = run.outcome(method)
-  own.failed_keys == 0 and every other: Method {
-    rival = run.outcome(other)
-    if other != method and rival.failed_keys == 0 {
-      own.last_placed.probes * rival.last_placed.keys
-        < rival.last_placed.probes * own.last_placed.keys
-    }
-  }
-}
-
-fn is_winner(run: Run, method: Method) -> Bool {
-  claim if run.is_comparable() { result == has_lowest_mean(run, method) }
-  claim if result { run.outcome(method).failed_keys == 0 }
-
-  Method.all.all(other => other == method or beats(run.outcome(method), run.outcome(other)))
-}
-
-// Methods that failed no key have placed the same last keys, so their probes compare as their exact
-// means do.
-fn beats(outcome: Outcome, other: Outcome) -> Bool {
-  outcome.failed_keys == 0
-    and (other.failed_keys > 0 or outcome.last_placed.probes < other.last_placed.probes)
 }
 
 // The runs are in order of seed, so a tie goes to the lowest.

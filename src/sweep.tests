@@ -1,3 +1,6 @@
+import ./contest { Outcome }
+import ./tally { Total }
+
 test has_enough_seeds {
   0, 10_000                          => true
   18_446_744_073_709_551_615, 1      => true

@@ -1,9 +1,10 @@
 // Runs a sweep and lays out its results as CSV, which is handed to `emit` a fraction at a time. No
 // field needs quotes, since a fraction has only digits, points, slashes and percent signs.
+import ./contest { Outcome }
 import ./fraction { TypedFraction }
 import ./lab { Method }
 import ./means { Mean }
-import ./sweep { Outcome, Sweep }
+import ./sweep { Sweep }
 
 const header = "slots,empty,spare,seed,method,placed,failed,probes,last_placed,last_probes,last_mean,most_probes,for_key\n"
 

@@ -6,7 +6,7 @@ import ./fraction { TypedFraction }
 import ./lab { Method }
 import ./means
 import ./standing { Standing }
-import ./sweep { Run, Sweep }
+import ./sweep { Sweep }
 import ./theory
 
 pub fn write<E>(sweep: Sweep, fractions: [TypedFraction], emit: fn(Str) fails E) {
