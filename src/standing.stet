@@ -6,6 +6,8 @@ import ./means { Mean, is_mean_of }
 import ./sweep { Sweep }
 import ./tally { Worst }
 
+part proofs/standing
+
 // How one method did in all the runs. The means are of placed keys only.
 pub data Standing {
   failed_keys: Size,
@@ -55,25 +57,6 @@ pub fn most_wins(runs: [Run]) -> Method? {
   Method.all.first_where(method => {
     Method.all.all(other => other == method or wins(runs, other) < wins(runs, method))
   })
-}
-
-// A single run names the winner that a sweep of that one run credits, and is a tie exactly when
-// that sweep credits nobody.
-pub proof fn single_winner_is_as_swept(experiment: Experiment, last_count: LastCount) {
-  spec plan = Sweep { slots: experiment.slots, first_seed: experiment.seed, runs: 1, last_count }
-  claim if plan.run_all(experiment.empty) returns runs {
-    if lab.run(experiment, last_count) returns trials {
-      if Run.of(experiment.seed, trials) returns single {
-        most_wins(runs) == single.winner() and every method: Method {
-          runs_won(runs, method) == if single.winner() == method { 1 } else { 0 }
-        }
-      }
-    }
-  }
-
-  sweep.single_run_is_as_swept(experiment, last_count, :linear)
-  sweep.single_run_is_as_swept(experiment, last_count, :double)
-  sweep.single_run_is_as_swept(experiment, last_count, :funnel)
 }
 
 fn wins(runs: [Run], method: Method) -> Size {

@@ -4,39 +4,13 @@ import ./experiment { Experiment, LastCount, SlotCount }
 import ./fraction { Fraction }
 import ./lab { Method, Trial }
 
+part proofs/sweep
+
 pub type RunCount = Int where 1 <= it <= 10_000
 
 // What's the same for every fraction in a sweep.
 pub data Sweep { slots: SlotCount, first_seed: u64, runs: RunCount, last_count: LastCount }
   where has_enough_seeds(first_seed, runs)
-
-// Every run in a sweep has the figures of the run that the same slots, fraction and seed give
-// alone.
-pub proof fn runs_are_as_alone(sweep: Sweep, empty: Fraction, index: Size, method: Method) {
-  require index < sweep.runs
-
-  spec experiment = Experiment { slots: sweep.slots, empty, seed: sweep.first_seed + u64(index) }
-  claim if sweep.run_all(empty) returns runs {
-    if lab.run(experiment, none) returns alone {
-      runs[index].outcome(method).sums_up(alone[Int(method)].tally.history, sweep.last_count)
-    }
-  }
-}
-
-// A single run with --last has the failures and the last-key totals, and so the means, of a sweep
-// of that one run. It's also comparable, as the claims about its winner suppose.
-pub proof fn single_run_is_as_swept(experiment: Experiment, last_count: LastCount, method: Method) {
-  spec sweep = Sweep { slots: experiment.slots, first_seed: experiment.seed, runs: 1, last_count }
-  claim if sweep.run_all(experiment.empty) returns runs {
-    if lab.run(experiment, last_count) returns trials {
-      if Run.of(experiment.seed, trials) returns single {
-        single.outcome(method).last_placed == runs[0].outcome(method).last_placed
-          and single.outcome(method).failed_keys == runs[0].outcome(method).failed_keys
-          and single.is_comparable()
-      }
-    }
-  }
-}
 
 pub fn has_enough_seeds(first_seed: u64, runs: RunCount) -> Bool {
   claim result == (first_seed + runs - 1 <= u64.max_value())
