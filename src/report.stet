@@ -9,6 +9,7 @@ import ./means { Mean }
 import ./route_report
 import ./slots { Insertion, Key }
 import ./tally { Total }
+import ./wording { last_mean_label, probe_definition, row, titles }
 
 const bar_width = 20
 
@@ -44,7 +45,7 @@ fn heading(experiment: Experiment) -> Text {
   keys = experiment.key_count()
   "Each method gets {keys.with_noun("key")} and {experiment.slots.with_noun("slot")}, "
     + "with {(experiment.slots - keys).with_commas()} to spare (seed {experiment.seed}).\n"
-    + "A probe is a look at one slot.\n"
+    + probe_definition
 }
 
 fn summary(trials: [Trial]) -> Text {
@@ -85,14 +86,12 @@ fn failures(trials: [Trial]) -> Text {
 
 fn histograms(trials: [Trial]) -> Text {
   count_width = trials.map(trial => trial.tally.placed.keys.with_commas().size).max() else 0
-  var rows: List<List<Text>> = [titles("probes", trials)]
+  var rows: List<List<Text>> = [titles("probes")]
   for bin in 0..tally.bin_count {
     (low, high) = tally.bin_range(bin)
     if trials.all(trial => low > (trial.tally.worst?.probes else 0)) { break }
     label = if low == high { "{low}" } else { "{low.with_commas()}-{high.with_commas()}" }
-    rows.push(
-      [label] + trials.map(trial => histogram_cell(trial.tally.histogram[bin], count_width))
-    )
+    rows.push(row(label, trials, trial => histogram_cell(trial.tally.histogram[bin], count_width)))
   }
 
   "PROBE HISTOGRAMS\nHow many keys took that many probes. Each further # is four times as many.\n"
@@ -107,14 +106,14 @@ fn histogram_cell(keys: Size, count_width: Size) -> Text {
 
 // The trials had the same keys, so their stretches and last keys line up.
 fn last_insertions(trials: [Trial]) -> Text {
-  var rows: List<List<Text>> = [titles("probes for", trials)]
+  var rows: List<List<Text>> = [titles("probes for")]
   for index, stretch in trials[0].ending.stretches {
-    means = trials.map(trial => mean(trial.ending.stretches[index].placed))
-    rows.push(["the last {stretch.length.with_commas()}, on average"] + means)
+    label = last_mean_label(stretch.length)
+    rows.push(row(label, trials, trial => mean(trial.ending.stretches[index].placed)))
   }
 
   for index, (key, _) in trials[0].ending.insertions {
-    rows.push(["key {key}"] + trials.map(trial => cost(trial.ending.insertions[index].1)))
+    rows.push(row("key {key}", trials, trial => cost(trial.ending.insertions[index].1)))
   }
 
   "THE LAST INSERTIONS\n" + unicode.format_table(rows, [:left, :right, :right, :right])
@@ -129,10 +128,9 @@ fn cost(insertion: Insertion) -> Text {
 fn winner(experiment: Experiment, last_count: LastCount, trials: [Trial]) -> Text {
   run = Run.of(experiment.seed, trials)
   compared_keys = min(last_count, experiment.key_count())
-  means = run.outcomes.map(outcome => mean(outcome.last_placed))
   rows: List<List<Text>> = [
-    titles("probes for", trials),
-    ["the last {compared_keys.with_commas()}, on average"] + means,
+    titles("probes for"),
+    row(last_mean_label(compared_keys), run.outcomes, outcome => mean(outcome.last_placed)),
   ]
 
   "THE WINNER\n" + unicode.format_table(rows, [:left, :right, :right, :right]) + verdict(run)
@@ -182,11 +180,6 @@ fn percent(keys: Size, slots: Size) -> Text {
 fn gauge(keys: Size, slots: Size) -> Text {
   filled = if keys == 0 { 0 } else { max(1, bar_width * keys / slots) }
   "#".repeat(filled) + ".".repeat(bar_width - filled)
-}
-
-// The top row of a table that has a column for each method.
-fn titles(corner: Str, trials: [Trial]) -> List<Text> {
-  ["{corner}"] + trials.map(trial => "{trial.method.title}")
 }
 
 // The mean number of probes, to one decimal place.

@@ -8,6 +8,7 @@ import ./means
 import ./standing { Standing }
 import ./sweep { Sweep }
 import ./theory
+import ./wording { last_mean_label, probe_definition, row, titles }
 
 pub fn write<E>(sweep: Sweep, fractions: [TypedFraction], emit: fn(Str) fails E) {
   emit(heading(sweep))
@@ -30,21 +31,20 @@ fn heading(sweep: Sweep) -> Text {
   seeds = if first == last { "seed {first}" } else { "seeds {first} to {last}" }
   "Each method gets {sweep.slots.with_noun("slot")}, "
     + "in {sweep.runs.with_noun("run")} for each fraction ({seeds}).\n"
-    + "A probe is a look at one slot.\n"
+    + probe_definition
 }
 
 // Seeds and keys have no commas, so that they can be copied to the command line.
 fn fraction_table(sweep: Sweep, empty: TypedFraction, standings: [Standing]) -> Text {
   keys = Experiment { slots: sweep.slots, empty: empty.value, seed: sweep.first_seed }.key_count()
   compared_keys = min(sweep.last_count, keys)
-  last_label = "the last {compared_keys.with_commas()}, on average"
   costliest = standings.map(each => each.costliest)
   predictions = Method.all.map(method => theory.predict(method, sweep.slots, keys, compared_keys))
   rows: List<List<Text>> = [
     titles(""),
     row("failed keys", standings, each => each.failed_keys.with_commas()),
     row("all keys, on average", standings, each => means.text(each.overall_mean)),
-    row(last_label, standings, each => means.text(each.last_mean)),
+    row(last_mean_label(compared_keys), standings, each => means.text(each.last_mean)),
     row("  in theory", predictions, prediction => means.text(prediction)),
     row("  in the best run", standings, each => means.text(each.best_run)),
     row("  in the worst run", standings, each => means.text(each.worst_run)),
@@ -62,11 +62,4 @@ fn closing_row(empty: TypedFraction, standings: [Standing], leader: Method?) -> 
   failed_keys = standings.sum(each => each.failed_keys)
   row(empty.text, standings, each => means.text(each.last_mean))
     + [failed_keys.with_commas(), leader.map(method => "{method.title}") else "tie"]
-}
-
-fn titles(corner: Str) -> List<Text> { row(corner, Method.all, method => "{method.title}") }
-
-// A label, and then a cell for each method.
-fn row<T>(label: Str, columns: [T], cell: fn(T) -> Text) -> List<Text> {
-  ["{label}"] + columns.map(cell)
 }
