@@ -42,9 +42,9 @@ pub fn render(
 }
 
 fn heading(experiment: Experiment) -> Text {
-  keys = experiment.key_count()
-  "Each method gets {keys.with_noun("key")} and {experiment.slots.with_noun("slot")}, "
-    + "with {(experiment.slots - keys).with_commas()} to spare (seed {experiment.seed}).\n"
+  load = experiment.load()
+  "Each method gets {load.key_count().with_noun("key")} and {load.slots.with_noun("slot")}, "
+    + "with {load.spare_slots().with_commas()} to spare (seed {experiment.seed}).\n"
     + probe_definition
 }
 
@@ -127,7 +127,7 @@ fn cost(insertion: Insertion) -> Text {
 // The figures are the ones that a sweep keeps of the same run.
 fn winner(experiment: Experiment, last_count: LastCount, trials: [Trial]) -> Text {
   run = Run.of(experiment.seed, trials)
-  compared_keys = min(last_count, experiment.key_count())
+  compared_keys = experiment.load().compared_keys(last_count)
   rows: List<List<Text>> = [
     titles("probes for"),
     row(last_mean_label(compared_keys), run.outcomes, outcome => mean(outcome.last_placed)),

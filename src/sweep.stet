@@ -1,6 +1,6 @@
 // Repeats the experiment with one seed after another, and keeps a few figures from each run.
 import ./contest { Run }
-import ./experiment { Experiment, LastCount, SlotCount }
+import ./experiment { Experiment, LastCount, Load, SlotCount }
 import ./fraction { Fraction }
 import ./lab { Method, Trial }
 
@@ -24,6 +24,8 @@ pub fn Sweep.seed(self, run: Size) -> u64 {
 
   @first_seed + u64(run)
 }
+
+pub fn Sweep.load(self, empty: Fraction) -> Load { Load { slots: @slots, empty } }
 
 // The runs take turns, since a sweep may hold only one run's tables at a time.
 pub fn Sweep.run_all(self, empty: Fraction) -> List<Run> {

@@ -11,7 +11,7 @@ const header = "slots,empty,spare,seed,method,placed,failed,probes,last_placed,l
 pub fn write<E>(sweep: Sweep, fractions: [TypedFraction], emit: fn(Str) fails E) {
   emit(header)
   for empty in fractions {
-    spare = empty.value.share_of(sweep.slots)
+    spare = sweep.load(empty.value).spare_slots()
     var lines = ""
     for run in sweep.run_all(empty.value) {
       for method in Method.all {

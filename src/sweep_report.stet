@@ -1,7 +1,6 @@
 // Runs a sweep and lays out its results as text. Each fraction's are handed to `emit` as soon as
 // they're ready, since a sweep can take a long time.
 import unicode
-import ./experiment { Experiment }
 import ./fraction { TypedFraction }
 import ./lab { Method }
 import ./means
@@ -36,10 +35,10 @@ fn heading(sweep: Sweep) -> Text {
 
 // Seeds and keys have no commas, so that they can be copied to the command line.
 fn fraction_table(sweep: Sweep, empty: TypedFraction, standings: [Standing]) -> Text {
-  keys = Experiment { slots: sweep.slots, empty: empty.value, seed: sweep.first_seed }.key_count()
-  compared_keys = min(sweep.last_count, keys)
+  load = sweep.load(empty.value)
+  (keys, compared_keys) = (load.key_count(), load.compared_keys(sweep.last_count))
   costliest = standings.map(each => each.costliest)
-  predictions = Method.all.map(method => theory.predict(method, sweep.slots, keys, compared_keys))
+  predictions = Method.all.map(method => theory.predict(method, load.slots, keys, compared_keys))
   rows: List<List<Text>> = [
     titles(""),
     row("failed keys", standings, each => each.failed_keys.with_commas()),
@@ -54,7 +53,7 @@ fn fraction_table(sweep: Sweep, empty: TypedFraction, standings: [Standing]) -> 
     row("  for key", costliest, each => each.map(found => "{found.worst.key}") else "-"),
   ]
 
-  "EMPTY {empty.text}: {keys.with_noun("key")}, {(sweep.slots - keys).with_commas()} to spare\n"
+  "EMPTY {empty.text}: {keys.with_noun("key")}, {load.spare_slots().with_commas()} to spare\n"
     + unicode.format_table(rows, [:left, :right, :right, :right])
 }
 
