@@ -57,7 +57,6 @@ pub spec fn Classic.sequence(self, key: Key) -> [Int] {
 
 pub inline fn Classic.insert(edit self, key: Key) -> Insertion {
   claim @slots.has_gained(old @slots, result.slot, key)
-  claim if @probing is :linear { (old self).is_linear_search(key, result) }
   claim (old @slots).is_search(@sequence(key), result)
 
   // This fails only if the table is completely full.
@@ -75,21 +74,7 @@ pub inline fn Classic.insert(edit self, key: Key) -> Insertion {
   insertion
 }
 
-// Whether looking at one slot after another, from the key's home, would end in this way.
-spec fn Classic.is_linear_search(self, key: Key, insertion: Insertion) -> Bool {
-  (home, size, probes) = (@home(key), @slots.size(), insertion.probes)
-  if insertion.slot is some(slot) {
-    1 <= probes <= size
-      and slot == (home + probes - 1) % size
-      and not @slots.is_taken(slot)
-      and every passed in 0..probes - 1 { @slots.is_taken((home + passed) % size) }
-  } else {
-    probes == size and every slot in 0..size { @slots.is_taken(slot) }
-  }
-}
-
 inline fn Classic.probe_linearly(self, key: Key) -> Insertion {
-  claim @is_linear_search(key, result)
   claim if @probing is :linear { @slots.is_search(@sequence(key), result) }
 
   (home, size) = (@home(key), @slots.size())

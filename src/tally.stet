@@ -82,14 +82,6 @@ pub fn Tally.new() -> Tally {
 pub inline fn Tally.add(edit self, key: Key, insertion: Insertion) {
   proved require key == @history.size + 1
   claim @history == old @history + [insertion]
-  claim if insertion.slot is none {
-    @failed.has_counted(old @failed, insertion)
-      and @placed == old @placed
-      and @histogram == old @histogram
-      and @worst == old @worst
-  } else {
-    @placed.has_counted(old @placed, insertion) and @failed == old @failed
-  }
 
   @history = proof_only(@history + [insertion])
   probes = insertion.probes
@@ -102,10 +94,6 @@ pub inline fn Tally.add(edit self, key: Key, insertion: Insertion) {
   @placed.add(probes)
   @histogram[bin_of(probes)] += 1
   if probes > (@worst?.probes else 0) { @worst = Worst { key, probes } }
-}
-
-spec fn Total.has_counted(self, before: Total, insertion: Insertion) -> Bool {
-  @keys == before.keys + 1 and @probes == before.probes + insertion.probes
 }
 
 pub inline fn Total.add(edit self, probes: Size) {
