@@ -28,7 +28,7 @@ pub inline fn Funnel.insert(edit self, key: Key) -> Insertion {
   claim (old self).obeys_levels(key, result)
   claim (old @slots).is_search(@sequence(key), result)
 
-  insertion = @probe_levels(key)
+  insertion = @probe_areas(key)
   if insertion.slot is some(slot) { @slots.put(slot, key) }
   insertion
 }
@@ -55,7 +55,8 @@ spec fn Funnel.is_full(self, start: Int, end: Int) -> Bool {
   every slot in start..end { @slots.is_taken(slot) }
 }
 
-inline fn Funnel.probe_levels(self, key: Key) -> Insertion {
+// Searches the levels, and then the overflow areas.
+inline fn Funnel.probe_areas(self, key: Key) -> Insertion {
   claim @obeys_levels(key, result)
   claim @slots.is_search(@sequence(key), result)
 

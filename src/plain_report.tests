@@ -11,7 +11,8 @@ pub data Look { area: Int, slot: Int, holder: Int }
 
 pub data Attempt { key: Int, looks: List<Look>, is_placed: Bool }
 
-pub data Run { title: Text, attempts: List<Attempt> }
+// One method's attempts, in the order of their keys.
+pub data PlainTrial { title: Text, attempts: List<Attempt> }
 
 // Returns the lines that aren't blank, with one space between words.
 pub fn unpadded_lines(report: Str) -> List<Text> {
@@ -23,18 +24,18 @@ pub fn unpadded_lines(report: Str) -> List<Text> {
 pub fn expected_lines(experiment: Experiment, route_keys: [Int], last_count: Int?) -> List<Text> {
   (size, keys, hasher) = (experiment.slots, experiment.key_count(), Hasher(experiment.seed))
   layout = Layout(size, experiment.empty)
-  runs = fill_all(experiment)
+  trials = fill_all(experiment)
   var lines: List<Text> = [
     "Each method gets {keys.with_noun("key")} and {size.with_noun("slot")}, "
       + "with {(size - keys).with_commas()} to spare (seed {experiment.seed}).",
     "A probe is a look at one slot.",
   ]
-  lines += summary(runs) + failures(runs) + histograms(runs) + last_insertions(runs, keys)
-  if last_count is some(count) { lines += winner(runs, count) }
-  lines += occupancy(layout, runs[2])
+  lines += summary(trials) + failures(trials) + histograms(trials) + last_insertions(trials, keys)
+  if last_count is some(count) { lines += winner(trials, count) }
+  lines += occupancy(layout, trials[2])
   for key in route_keys {
-    lines += walk(runs[0], key, 1) + walk(runs[1], key, double_step(hasher, Key(key), size))
-    lines += descent(runs[2], key, layout)
+    lines += walk(trials[0], key, 1) + walk(trials[1], key, double_step(hasher, Key(key), size))
+    lines += descent(trials[2], key, layout)
   }
 
   if route_keys.is_empty() {
@@ -44,7 +45,7 @@ pub fn expected_lines(experiment: Experiment, route_keys: [Int], last_count: Int
   lines
 }
 
-pub fn fill_all(experiment: Experiment) -> List<Run> {
+pub fn fill_all(experiment: Experiment) -> List<PlainTrial> {
   (size, hasher) = (experiment.slots, Hasher(experiment.seed))
   layout = Layout(size, experiment.empty)
   [
@@ -59,7 +60,7 @@ pub fn fill_all(experiment: Experiment) -> List<Run> {
 }
 
 // `probe` gives the area and the slot of a key's next look, or none if it has run out of them.
-fn fill(title: Str, experiment: Experiment, probe: fn(Key, Int) -> (Int, Int)?) -> Run {
+fn fill(title: Str, experiment: Experiment, probe: fn(Key, Int) -> (Int, Int)?) -> PlainTrial {
   var holders = List.filled(experiment.slots, 0), attempts = List<Attempt>()
   for key in 1..=experiment.key_count() {
     var attempt = Attempt { key, looks: [], is_placed: false }
@@ -72,7 +73,7 @@ fn fill(title: Str, experiment: Experiment, probe: fn(Key, Int) -> (Int, Int)?) 
     attempts.push(attempt)
   }
 
-  Run { title, attempts }
+  PlainTrial { title, attempts }
 }
 
 fn double_step(hasher: Hasher, key: Key, size: Int) -> Int {
@@ -119,13 +120,13 @@ pub fn mean(attempts: [Attempt]) -> Text {
   "{(tenths / 10).with_commas()}.{tenths % 10}"
 }
 
-fn summary(runs: [Run]) -> List<Text> {
+fn summary(trials: [PlainTrial]) -> List<Text> {
   var lines: List<Text> = ["SUMMARY", "placed failed mean probes most probes for key"]
-  for run in runs {
-    good = placed(run.attempts)
+  for trial in trials {
+    good = placed(trial.attempts)
     worst = good.sorted_by(attempt => -attempt.looks.size)[0]
     lines.push(
-      "{run.title} {good.size.with_commas()} {(run.attempts.size - good.size).with_commas()} "
+      "{trial.title} {good.size.with_commas()} {(trial.attempts.size - good.size).with_commas()} "
         + "{mean(good)} {worst.looks.size.with_commas()} {worst.key}"
     )
   }
@@ -133,15 +134,15 @@ fn summary(runs: [Run]) -> List<Text> {
   lines
 }
 
-fn failures(runs: [Run]) -> List<Text> {
+fn failures(trials: [PlainTrial]) -> List<Text> {
   var lines: List<Text> = ["FAILED INSERTIONS"]
-  for run in runs {
-    failed = run.attempts.filter(attempt => not attempt.is_placed)
+  for trial in trials {
+    failed = trial.attempts.filter(attempt => not attempt.is_placed)
     if failed.is_empty() { continue }
     names = failed.first_items(3).map(attempt => "key {attempt.key}").join(", ")
     more = if failed.size > 3 { " and {failed.size - 3} more" } else { "" }
     lines.push(
-      "{run.title}: {failed.size.with_noun("key")} found no room, "
+      "{trial.title}: {failed.size.with_noun("key")} found no room, "
         + "after {probes(failed).with_noun("probe")} in all: {names}{more}."
     )
     lines.push("Those probes are left out of every mean and histogram.")
@@ -151,13 +152,13 @@ fn failures(runs: [Run]) -> List<Text> {
   lines
 }
 
-fn histograms(runs: [Run]) -> List<Text> {
+fn histograms(trials: [PlainTrial]) -> List<Text> {
   var lines: List<Text> = [
     "PROBE HISTOGRAMS",
     "How many keys took that many probes. Each further # is four times as many.",
     "probes linear probing double hashing funnel hashing",
   ]
-  costs = runs.map(run => placed(run.attempts).map(attempt => attempt.looks.size))
+  costs = trials.map(trial => placed(trial.attempts).map(attempt => attempt.looks.size))
   var low = 1, high = 1
   while costs.any(list => list.any(cost => cost >= low)) {
     label = if low == high { "{low}" } else { "{low.with_commas()}-{high.with_commas()}" }
@@ -174,18 +175,18 @@ fn bar(keys: Int) -> Text {
   "{keys.with_commas()} {"#".repeat([1, 4, 16, 64, 256, 1024, 4096].count(mark => mark <= keys))}"
 }
 
-fn last_insertions(runs: [Run], keys: Int) -> List<Text> {
+fn last_insertions(trials: [PlainTrial], keys: Int) -> List<Text> {
   var lines: List<Text> = [
     "THE LAST INSERTIONS",
     "probes for linear probing double hashing funnel hashing",
   ]
   for length in [10_000, 1000, 100, 10].filter(length => length < keys) {
-    means = runs.map(run => mean(placed(run.attempts.last_items(length))))
+    means = trials.map(trial => mean(placed(trial.attempts.last_items(length))))
     lines.push("the last {length.with_commas()}, on average {means.join(" ")}")
   }
 
   for key in max(keys - 9, 1)..=keys {
-    lines.push("key {key} {runs.map(run => cost(run.attempts[key - 1])).join(" ")}")
+    lines.push("key {key} {trials.map(trial => cost(trial.attempts[key - 1])).join(" ")}")
   }
 
   lines
@@ -196,18 +197,18 @@ fn cost(attempt: Attempt) -> Text {
   if attempt.is_placed { count } else { "failed ({count})" }
 }
 
-fn winner(runs: [Run], last_count: Int) -> List<Text> {
-  means = runs.map(run => mean(placed(run.attempts.last_items(last_count))))
+fn winner(trials: [PlainTrial], last_count: Int) -> List<Text> {
+  means = trials.map(trial => mean(placed(trial.attempts.last_items(last_count))))
 
   // A method that failed a key neither wins nor ties.
-  best = lowest(runs.filter(run => not run.has_failed()), last_count)
+  best = lowest(trials.filter(trial => not trial.has_failed()), last_count)
   var lines: List<Text> = [
     "THE WINNER",
     "probes for linear probing double hashing funnel hashing",
-    "the last {runs[0].attempts.last_items(last_count).size.with_commas()}, on average {means.join(" ")}",
+    "the last {trials[0].attempts.last_items(last_count).size.with_commas()}, on average {means.join(" ")}",
   ]
   for index, name in ["Linear probing", "Double hashing", "Funnel hashing"] {
-    failed = runs[index].attempts.count(attempt => not attempt.is_placed)
+    failed = trials[index].attempts.count(attempt => not attempt.is_placed)
     if failed > 0 {
       lines.push("{name} failed {failed.with_noun("key")} in this run, so it can't win.")
     }
@@ -216,17 +217,17 @@ fn winner(runs: [Run], last_count: Int) -> List<Text> {
   lines + [if best.size == 1 { "The winner is {best[0].title}." } else { "It's a tie." }]
 }
 
-fn Run.has_failed(self) -> Bool { @attempts.any(attempt => not attempt.is_placed) }
+fn PlainTrial.has_failed(self) -> Bool { @attempts.any(attempt => not attempt.is_placed) }
 
-fn Run.last_mean(self, last_count: Int) -> F64? {
+fn PlainTrial.last_mean(self, last_count: Int) -> F64? {
   last = placed(@attempts.last_items(last_count))
   if last.is_empty() { none } else { F64(probes(last)) / F64(last.size) }
 }
 
-// Returns the runs that share the lowest mean for their last keys.
-fn lowest(runs: [Run], last_count: Int) -> List<Run> {
-  least = runs.filter_map(run => run.last_mean(last_count)).min()
-  runs.filter(run => run.last_mean(last_count) == least)
+// Returns the trials that share the lowest mean for their last keys.
+fn lowest(trials: [PlainTrial], last_count: Int) -> List<PlainTrial> {
+  least = trials.filter_map(trial => trial.last_mean(last_count)).min()
+  trials.filter(trial => trial.last_mean(last_count) == least)
 }
 
 fn named_areas(layout: Layout) -> List<(Text, Area)> {
@@ -242,11 +243,11 @@ fn named_areas(layout: Layout) -> List<(Text, Area)> {
 
 fn Attempt.last_look(self) -> Look { @looks[@looks.size - 1] }
 
-fn occupancy(layout: Layout, run: Run) -> List<Text> {
+fn occupancy(layout: Layout, trial: PlainTrial) -> List<Text> {
   var lines: List<Text> = ["FUNNEL OCCUPANCY", "buckets slots keys full"]
   for index, (name, area) in named_areas(layout) {
     size = area.buckets * area.bucket_size
-    keys = placed(run.attempts).count(attempt => attempt.last_look().area == index)
+    keys = placed(trial.attempts).count(attempt => attempt.last_look().area == index)
     marks = max(20 * keys / size, min(keys, 1))
     lines.push(
       "{name} {area.buckets.with_commas()} x {area.bucket_size} {size.with_commas()} "
@@ -267,8 +268,8 @@ fn outcome(attempt: Attempt) -> Text {
   }
 }
 
-fn walk(run: Run, key: Int, step: Int) -> List<Text> {
-  (title, attempt) = ("ROUTE OF KEY {key} in {run.title}", run.attempts[key - 1])
+fn walk(trial: PlainTrial, key: Int, step: Int) -> List<Text> {
+  (title, attempt) = ("ROUTE OF KEY {key} in {trial.title}", trial.attempts[key - 1])
   count = attempt.looks.size
   if count == 1 { return [title, "{outcome(attempt)}."] }
 
@@ -285,10 +286,10 @@ fn walk(run: Run, key: Int, step: Int) -> List<Text> {
   lines + ["{count.with_commas()} {attempt.last_look().slot} room"]
 }
 
-fn descent(run: Run, key: Int, layout: Layout) -> List<Text> {
-  attempt = run.attempts[key - 1]
+fn descent(trial: PlainTrial, key: Int, layout: Layout) -> List<Text> {
+  attempt = trial.attempts[key - 1]
   var lines: List<Text> = [
-    "ROUTE OF KEY {key} in {run.title}",
+    "ROUTE OF KEY {key} in {trial.title}",
     "{outcome(attempt)}.",
     "bucket probes found slots",
   ]

@@ -16,9 +16,9 @@ fn fill(plan: Sweep, empty: Fraction) -> List<List<Filling>> {
   var methods = List.filled(3, List<Filling>())
   for step in 0..plan.runs {
     seed = plan.first_seed + u64(step)
-    for method, run in plain_report.fill_all(Experiment { slots: plan.slots, empty, seed }) {
-      last = copy run.attempts.last_items(plan.last_count)
-      methods[method].push(Filling { seed, all: run.attempts, last })
+    for method, trial in plain_report.fill_all(Experiment { slots: plan.slots, empty, seed }) {
+      last = copy trial.attempts.last_items(plan.last_count)
+      methods[method].push(Filling { seed, all: trial.attempts, last })
     }
   }
 
