@@ -193,8 +193,8 @@ The compiler also checks that the program uses no clock and no random numbers.
   keys and so on.
 - All of the printing, including how means are written and the count of each level's keys. Every line
   of a single run's report is compared with a plain version of the lab (src/plain_report.tests) on
-  tables of up to 1,000 slots, and three whole reports are compared byte for byte. test/run.sh checks
-  that large ones add up.
+  tables of up to 1,000 slots, and eight whole reports are compared byte for byte. test/large_reports.sh
+  checks that large ones add up.
 - That THE WINNER prints those means and that winner, that it names just the methods that failed a
   key as unable to win, and that `--last` changes nothing else in a report. The section is compared
   with the plain version's, with the summary's failures, and with a sweep's means and wins.
