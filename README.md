@@ -1,7 +1,8 @@
 # Nearly Full Table Lab
 
-A teaching command that fills hash tables almost completely, and shows what the last few insertions
-cost. It feeds the same keys to three methods:
+Students of data structures learn that full hash tables get slow, but seldom see how much the layout
+matters. This command fills three tables almost completely with the same keys, and shows what the
+last few insertions cost. The cost is counted in probes, and a probe is a look at one slot.
 
 - **Linear probing** tries the key's home slot, then the next one, and so on.
 - **Double hashing** does the same, in steps whose length depends on the key.
@@ -9,86 +10,114 @@ cost. It feeds the same keys to three methods:
   the size of the one above. A key that finds them all full tries a small overflow area: first a few
   random slots, and then the emptier of two buckets. If those are full too, the insertion fails.
 
-The report has a summary, any failed insertions, probe histograms, the cost of the last insertions,
-the occupancy of each level, and the routes of any keys that you choose. With `--last`, it also names
-the winner. A sweep repeats the experiment over several fractions and seeds, to show how the cost
-grows as a table fills.
+## Running an experiment
 
-## Running it
+Build the lab, and then fill 1,000 slots until 1% of them are left, following the last key:
 
     stet build -o tmp/tablelab
-    tmp/tablelab
+    tmp/tablelab --slots 1000 --empty 1% --key 990
 
-That fills a million slots until a thousandth of them are left. Here's part of what it prints:
+The report begins with a summary. Any keys that found no room are listed after it, and their probes
+are left out of every mean and histogram.
+
+    SUMMARY
+                    placed  failed  mean probes  most probes  for key
+    linear probing     990       0         21.3          696      980
+    double hashing     990       0          4.6          139      986
+    funnel hashing     990       0         44.8          178      990
+
+    FAILED INSERTIONS
+    None.
+
+The histograms show how the costs are spread. The classic methods place half of the keys with one
+probe, but have a long tail. The funnel pays more for a typical key, and its costs stop short.
+
+    PROBE HISTOGRAMS
+    How many keys took that many probes. Each further # is four times as many.
+       probes  linear probing  double hashing  funnel hashing
+            1  487 #####       500 #####        18 ###
+            2  144 ####        176 ####         18 ###
+          3-4  101 ####        115 ####         36 ###
+          5-8   89 ####         97 ####         72 ####
+         9-16   53 ###          60 ###         136 ####
+        17-32   38 ###          23 ###         208 ####
+        33-64   18 ###           8 ##          260 #####
+       65-128   12 ##            9 ##          192 ####
+      129-256   17 ###           2 #            50 ###
+      257-512   26 ###           .               .
+    513-1,024    5 ##            .               .
+
+The next section gives the cost of the last keys, on average and then one by one. Here and below,
+`[...]` stands for lines that are left out.
 
     THE LAST INSERTIONS
-    probes for                    linear probing  double hashing  funnel hashing
-    the last 100,000, on average         3,689.0            46.1           228.1
-    the last 10,000, on average         33,208.3           238.8           375.8
-    the last 1,000, on average         191,582.8           668.2           481.6
-    the last 100, on average           212,926.5         1,031.1           519.5
+    probes for                linear probing  double hashing  funnel hashing
+    the last 100, on average           167.0            23.9           134.2
+    the last 10, on average            229.1            78.6           173.5
+    [...]
+    key 990                              343               5             178
 
-| Option | What it sets | Default |
-|-|-|-|
-| `-n`, `--slots N` | The size of each table, up to 4294967295, since keys have 32 bits | 1000000 |
-| `-e`, `--empty FRACTION` | How much is left empty, written like `1/1000`, `0.001` or `0.1%`, with up to 16 digits in a number | 1/1000 |
-| `-s`, `--seed N` | The hash functions. The same options always give the same report | 1 |
-| `-k`, `--key N` | A key whose routes to show. The keys are 1, 2, 3 and so on. It can be repeated | |
-| `--sweep FRACTIONS` | Runs a sweep of these fractions, each written as for `--empty`, with commas between them. None may begin with 0 and then another digit. It can be repeated, but can't be used with `--empty` or `--key` | |
-| `--runs R` | How many seeds a sweep tries for each fraction, counting up from `--seed`. Up to 10000 | 10 |
-| `--last L` | How many last keys to compare, in a single run or a sweep, up to 4294967295. If there are fewer keys, it takes them all | 10 in a sweep. Without it, a single run names no winner |
-| `--csv` | Prints a sweep's data in place of its report | |
+The occupancy shows that the funnel fills from the top. Its first level has 18 buckets of 14 slots.
 
-Some things to try:
+    FUNNEL OCCUPANCY
+                     buckets  slots  keys    full
+    level 1          18 x 14    252   252  100.0%  ####################
+    level 2          14 x 14    196   196  100.0%  ####################
+    [...]
+    level 13          1 x 14     14    10   71.4%  ##############......
+    random overflow    6 x 1      6     0    0.0%  ....................
+
+The report ends with the key's route in each table. In double hashing it passed four earlier keys,
+and in the funnel it found a full bucket in every level but the last.
+
+    ROUTE OF KEY 990 in double hashing
+    Placed in slot 60 after 5 probes, in steps of 817.
+    probe  slot  found
+        1   792  key 843
+        2   609  key 892
+        3   426  key 172
+        4   243  key 355
+        5    60  room
+
+    ROUTE OF KEY 990 in funnel hashing
+    Placed in slot 989 after 178 probes.
+              bucket  probes  found  slots
+    level 1       14      14  full   196-209
+    level 2       11      14  full   406-419
+    [...]
+    level 13       0      10  room   980-989
+
+The funnel pays off in larger and fuller tables. The lab has a million slots by default, and here are
+some things to try:
 
     tmp/tablelab --empty 5%                       # with room to spare, the funnel is the slowest on average
     tmp/tablelab --empty 1/100000                 # with very little, its last keys are by far the cheapest
     tmp/tablelab --key 998998                     # follow double hashing's unluckiest key
     tmp/tablelab --slots 200 --empty 0 --key 200  # watch a funnel insertion fail
 
-The default takes about a tenth of a second, and 100 million slots about 11 seconds. The three tables
-need a little over 12 bytes of memory for each slot.
+### Naming a winner
 
-## The winner of a single run
+With `--last`, the report also compares that many last keys, and names a winner:
 
-    tmp/tablelab --slots 50000 --empty 1/2000 --seed 1001 --last 25
-
-That adds one section to the report, with the means that a sweep of just this run would show:
+    tmp/tablelab --slots 10000 --empty 1/10000 --last 10
 
     THE WINNER
     probes for               linear probing  double hashing  funnel hashing
-    the last 25, on average        18,990.2         1,172.3           529.0
-    The winner is funnel hashing.
-
-Of the methods that failed no key, the one with the lowest mean wins, compared before rounding. If
-two of them share it, the last line is `It's a tie.` A sweep has the same rule.
-
-A method that failed any key neither wins nor ties, since its mean leaves its failures out. Its mean
-is `-` if it placed none of the last keys. Whatever its mean, it gets a line with the number of keys
-that it failed in the whole run, as with `--slots 10000 --empty 1/10000 --last 10`:
-
     the last 10, on average         2,168.5         1,174.0           514.4
     Funnel hashing failed 1 key in this run, so it can't win.
     The winner is double hashing.
 
-## Sweeps
+Of the methods that failed no key in the whole run, the one with the lowest mean wins, compared before
+rounding. If two of them share it, the run is a tie.
+
+### Sweeping several fractions
+
+A sweep repeats the experiment over several fractions and seeds, to show how the cost grows as a table
+fills. It prints a table for each fraction, with the means, the theory and the runs that each method
+won. That table also names the seed and the key that took the most probes, which you can follow with
+`--seed` and `--key`. The last table sets the fractions side by side:
 
     tmp/tablelab --slots 50000 --sweep 10%,0.01,1/2000 --runs 4 --seed 1000
-
-That prints a table for each fraction, and then one that sets them side by side. It ends like this:
-
-    EMPTY 1/2000: 49,975 keys, 25 to spare
-                             linear probing  double hashing  funnel hashing
-    failed keys                           0               0               0
-    all keys, on average              126.7             7.5            77.0
-    the last 10, on average        23,172.3         1,657.8           536.5
-      in theory                           -         1,654.1               -
-      in the best run              19,911.3         1,379.4           536.5
-      in the worst run             30,195.1         1,937.1           536.5
-    runs won                              0               0               4
-    most probes                      48,109           4,707             541
-      with seed                        1001            1001            1000
-      for key                         49971           49972           49975
 
     THE LAST KEYS, ON AVERAGE
     empty   linear probing  double hashing  funnel hashing  failed  most wins
@@ -96,46 +125,44 @@ That prints a table for each fraction, and then one that sets them side by side.
     0.01           2,967.0            69.0           253.6       0  double hashing
     1/2000        23,172.3         1,657.8           536.5       0  funnel hashing
 
-- **The means** pool the placed keys of all the runs. Failed keys are only counted, so read a mean
-  together with its method's failures. The best and worst runs have the lowest and highest last-key
-  means of their own. A mean of no keys is `-`.
-- **The theory** is the last keys' mean of (1 + 1/d²)/2 for linear probing and 1/d for double hashing,
-  where d is the fraction that's empty as a key arrives. It's for large tables, and overstates linear
-  probing in nearly full ones. It overstates double hashing too when very few slots are spare:
+A sweep's means pool the placed keys of all its runs, and its best and worst runs have the lowest and
+highest last-key means. With `--csv`, it prints a line for each fraction, seed and method instead.
+
+## Options
+
+| Option | What it sets | Default |
+|-|-|-|
+| `-n`, `--slots N` | The size of each table, up to 4294967295, since keys have 32 bits | 1000000 |
+| `-e`, `--empty FRACTION` | How much is left empty, written like `1/1000`, `0.001` or `0.1%`, with up to 16 digits in a number | 1/1000 |
+| `-s`, `--seed N` | The hash functions. The same options always give the same report | 1 |
+| `-k`, `--key N` | A key whose routes to show. The keys are 1, 2, 3 and so on. It can be repeated | |
+| `--sweep FRACTIONS` | The fractions of a sweep, each written as for `--empty`, with commas between them. Repeating it adds more fractions. It can't be used with `--empty` or `--key` | |
+| `--runs R` | How many seeds a sweep tries for each fraction, counting up from `--seed`. Up to 10000 | 10 |
+| `--last L` | How many last keys to compare, in a single run or a sweep, up to 4294967295. If there are fewer keys, it takes them all | 10 in a sweep. Without it, a single run names no winner |
+| `--csv` | Whether a sweep prints its data in place of its report | |
+
+## Warnings and limits
+
+- **Read a mean together with its method's failures.** The means, and every probe figure in the CSV,
+  cover placed keys only. A mean of no keys is `-`, or blank in the CSV.
+- **The theory is for large tables.** It's the last keys' mean of (1 + 1/d²)/2 for linear probing and
+  1/d for double hashing, where d is the fraction that's empty as a key arrives. It's `-` for the
+  funnel, and where it's more than the number of slots. It overstates linear probing in nearly full
+  tables. It overstates double hashing too when very few slots are spare:
   `--slots 100000 --sweep 0 --runs 400` measures 20,202.5 against 29,289.7 in theory, and with 10 slots
-  to spare it's 6,289.6 against 6,687.7. The theory is `-` for the funnel, and where it's more than
-  the number of slots.
-- **A run is won** by the method with the lowest last-key mean, before rounding, among those that
-  failed no key in that run. If two share the lowest, nobody wins.
-- **The most probes** come with a seed and a key, so you can follow that key in a run of its own:
-
-      tmp/tablelab --slots 50000 --empty 1/2000 --seed 1001 --key 49971
-
-A comma always separates two fractions, so write `1/10000` and not `1/10,000`. To catch that slip, a
-list is refused if any fraction in it begins with 0 and then another digit, such as `000` or `05%`.
-`0`, `0%`, `0.05` and `0/5` are fine, and `0,5%` is two fractions.
-
-`--sweep 1% --sweep 2%` is the same as `--sweep 1%,2%`. Every list is checked before any work is done.
-
-The funnel is laid out afresh for each size and fraction, in whole buckets, so a small table may fail
-more keys with more room:
-
-    tmp/tablelab --slots 1000 --sweep 0.3%,0.19%,0.1%,0 --runs 1000
-
-That fails 599, 1,062, 7 and 120 keys. The middle two both have one slot to spare, but 0.19% has
-buckets of 19 slots and no two-choice overflow, while 0.1% has buckets of 20 and both overflow areas.
-A single run shows the layout, under FUNNEL OCCUPANCY:
-
-    tmp/tablelab --slots 1000 --empty 0.19%
-
-With `--csv` there's a line for each fraction, seed and method, for plotting. Every probe figure covers
-placed keys only, and `last_mean` is blank if no last key was placed.
-
-    slots,empty,spare,seed,method,placed,failed,probes,last_placed,last_probes,last_mean,most_probes,for_key
-    5000,0,0,2,linear probing,5000,0,214159,1,716,716.0,4708,4993
-
-A sweep makes one run at a time, so it needs little more memory than a single run, and takes as long
-as all of its runs would.
+  to spare it's 6,289.6 against 6,687.7.
+- **A small funnel may fail more keys with more room,** since it's laid out afresh for each size and
+  fraction, in whole buckets. `--slots 1000 --sweep 0.3%,0.19%,0.1%,0 --runs 1000` fails 599, 1,062, 7
+  and 120 keys. The middle two both have one slot to spare, but 0.19% has buckets of 19 slots and no
+  two-choice overflow, while 0.1% has buckets of 20 and both overflow areas. A single run shows the
+  layout, under FUNNEL OCCUPANCY.
+- **A comma in `--sweep` always separates two fractions,** so write `1/10000` and not `1/10,000`. To
+  catch that slip, a list is refused if any fraction in it begins with 0 and then another digit, such
+  as `000` or `05%`. `0`, `0%`, `0.05` and `0/5` are fine, and `0,5%` is two fractions.
+- **Large tables take time and memory.** The default takes about a tenth of a second, and 100 million
+  slots about 11 seconds. The three tables need a little over 12 bytes of memory for each slot. A sweep
+  makes one run at a time, so it needs little more memory than a single run, and takes as long as all
+  of its runs would.
 
 ## What's proved
 
@@ -182,6 +209,8 @@ The compiler also checks that the program uses no clock and no random numbers.
 
 ## What's only tested
 
+These have tests, but no proof:
+
 - The hash functions, and that the funnel's sizes follow the paper's formulas for the fraction that
   you asked for (see NOTES.md). The proofs take both as they are, so they'd hold for a bad hash too,
   or for a funnel that had no levels and failed many keys. The classic methods' means are compared
@@ -205,3 +234,7 @@ The compiler also checks that the program uses no clock and no random numbers.
 - That the same options give the same report.
 - That the program finishes and doesn't panic. As a route is found, it's checked never to pass an
   empty slot.
+
+To check all of this, run `stet prove --thorough` and then `stet test --thorough --scripts`. Each
+module's tests are beside it in src/, the tests of the whole command are in src/command/, and the
+scripts in test/ try the built program at real sizes.
